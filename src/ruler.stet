@@ -1,0 +1,117 @@
+// The measuring policy: how many terminal cells each character takes, and how sure that is.
+import ./unicode_data { Category, Properties, UnicodeData, WidthClass }
+
+// The width of the characters whose class is Ambiguous, such as é, ° and Ω.
+pub type Ambiguous = narrow | wide
+
+pub type CharWidth = u8 where it <= 2
+
+pub type Kind =
+  | ordinary
+  | opening  // belongs with what follows it, as ( and 「 do
+  | closing  // belongs with what precedes it, as ), 。 and ー do
+  | mark     // combines with the character before it
+  | invisible
+  | space
+  | line_break
+  | control  // would act on the terminal, so it's never printed as it is
+
+// Why a terminal may not show a character as it was measured.
+pub type Doubt =
+  | ambiguous
+  | spacing_mark
+  | format
+  | emoji_part
+  | jamo
+  | private_use
+  | unassigned
+  | right_to_left
+  | control
+
+pub data Measure { kind: Kind, width: CharWidth, doubt: Doubt? }
+
+fn kind_of(char: Char, properties: Properties) -> Kind {
+  if char is ' ' | '\t' { return :space }
+  if char is '\n' | '\r' { return :line_break }
+  match properties.category {
+    :mn | :mc | :me => :mark
+    :zl | :zp => :line_break
+    :cc => :control
+    :cf if properties.direction is :control => :control
+    :cf if not is_drawn_format(char) => :invisible
+    :ps | :pi => :opening
+    :pe | :pf | :po | :lm => :closing
+    else => :ordinary
+  }
+}
+
+// The soft hyphen, and the signs that go before a number or an abbreviation in Arabic, Syriac and
+// Kaithi, are format characters that most terminals draw.
+fn is_drawn_format(char: Char) -> Bool {
+  Int(char) is 0xad | 0x600..=0x605 | 0x6dd | 0x70f | 0x890 | 0x891 | 0x8e2 | 0x110bd | 0x110cd
+}
+
+// A decomposed Korean syllable is drawn in the two cells of its first consonant.
+fn is_trailing_jamo(char: Char) -> Bool { Int(char) is 0x1160..=0x11ff | 0xd7b0..=0xd7ff }
+
+// The presentation selectors, the keycap, the letters of flags, and the skin tones.
+fn is_emoji_part(char: Char) -> Bool {
+  Int(char) is 0xfe0e | 0xfe0f | 0x20e3 | 0x1f1e6..=0x1f1ff | 0x1f3fb..=0x1f3ff
+}
+
+table class_width(width_class: WidthClass, ambiguous: Ambiguous) -> CharWidth {
+  :narrow or :halfwidth or :neutral | _       => 1
+  :wide or :fullwidth               | _       => 2
+  :ambiguous                        | :narrow => 1
+  :ambiguous                        | :wide   => 2
+}
+
+fn doubt_about(char: Char, properties: Properties, kind: Kind) -> Doubt? {
+  if kind is :control { return :control }
+  if is_emoji_part(char) { return :emoji_part }
+  if is_trailing_jamo(char) { return :jamo }
+  match properties.category {
+    :mn | :me => none
+    :mc => :spacing_mark
+    :cf => :format
+    :co => :private_use
+    :cn => :unassigned
+    _ if properties.direction is :right_to_left => :right_to_left
+    _ if properties.width_class is :ambiguous => :ambiguous
+    else => none
+  }
+}
+
+fn measure(char: Char, properties: Properties, ambiguous: Ambiguous) -> Measure {
+  // The policy decides the width of ambiguous characters only.
+  claim if properties.width_class is not :ambiguous and result.width > 0 {
+    result.width == if properties.width_class is :wide | :fullwidth { 2 } else { 1 }
+  }
+
+  kind = kind_of(char, properties)
+  takes_no_room = properties.category is :mn | :me or kind is :invisible or is_trailing_jamo(char)
+  Measure {
+    kind,
+    width: if takes_no_room { 0 } else { class_width(properties.width_class, ambiguous) },
+    doubt: doubt_about(char, properties, kind),
+  }
+}
+
+// The base that's given to a combining mark that has none.
+pub const dotted_circle: Char = '\u{25cc}'
+
+// Measures the characters that it was made for.
+pub type Ruler { measures: Map<Char, Measure> }
+
+// Looks the characters up in one call to Python, since a call for each would be slow.
+pub fn Ruler.new(chars: Set<Char>, ambiguous: Ambiguous) -> Ruler {
+  asked = chars.keys() + [dotted_circle]
+  answers = UnicodeData.describe(asked)
+  var measures = Map<Char, Measure>()
+  for at, char in asked { measures[char] = measure(char, answers[at], ambiguous) }
+  Ruler { measures }
+}
+
+pub fn Ruler.measure(self, char: Char) -> Measure {
+  @measures.get(char) else panic("a ruler is made for all the text that it measures")
+}
