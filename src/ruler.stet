@@ -28,7 +28,12 @@ pub type Doubt =
   | right_to_left
   | control
 
-pub data Measure { kind: Kind, width: CharWidth, doubt: Doubt? }
+pub data Measure {
+  kind: Kind,
+  width: CharWidth,
+  doubt: Doubt?,
+  is_wide: Bool = false,  // by its class, whatever the policy for ambiguous characters
+}
 
 fn kind_of(char: Char, properties: Properties) -> Kind {
   if char is ' ' | '\t' { return :space }
@@ -94,6 +99,7 @@ fn measure(char: Char, properties: Properties, ambiguous: Ambiguous) -> Measure 
     kind,
     width: if takes_no_room { 0 } else { class_width(properties.width_class, ambiguous) },
     doubt: doubt_about(char, properties, kind),
+    is_wide: not takes_no_room and properties.width_class is :wide | :fullwidth,
   }
 }
 

@@ -7,7 +7,8 @@ fn measured(char: Char, ambiguous: Ambiguous = :narrow) -> Measure {
 test "wide and fullwidth characters take two cells, and others take one" {
   ambiguous = each(Ambiguous.all)
   for char in "山たＡ한😀".chars {
-    expect measured(char, ambiguous) == Measure { kind: :ordinary, width: 2, doubt: none }
+    expect measured(char, ambiguous)
+      == Measure { kind: :ordinary, width: 2, doubt: none, is_wide: true }
   }
 
   for char in "a7ｱñ\u{a0}◌".chars {
@@ -46,7 +47,8 @@ test "characters that terminals disagree about are in doubt" {
   expect measured('\u{200d}') == Measure { kind: :invisible, width: 0, doubt: :format }
   expect measured('\u{ad}') == Measure { kind: :ordinary, width: 1, doubt: :format }
   expect measured('\u{fe0f}') == Measure { kind: :mark, width: 0, doubt: :emoji_part }
-  expect measured('\u{1f3fd}') == Measure { kind: :ordinary, width: 2, doubt: :emoji_part }
+  expect measured('\u{1f3fd}')
+    == Measure { kind: :ordinary, width: 2, doubt: :emoji_part, is_wide: true }
   expect measured('\u{1161}') == Measure { kind: :ordinary, width: 0, doubt: :jamo }
   expect measured('\u{e000}', :wide) == Measure { kind: :ordinary, width: 2, doubt: :private_use }
   expect measured('\u{5d0}') == Measure { kind: :ordinary, width: 1, doubt: :right_to_left }

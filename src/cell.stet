@@ -1,0 +1,125 @@
+// A cell's text, measured and made safe to print, with the places where a line may start.
+import unicode
+import ./ruler { CharWidth, Measure, Ruler, dotted_circle }
+
+// What a glyph means for wrapping. A cluster is a base and the glyphs that are attached to it.
+pub table Role | is_attached: Bool | is_blank: Bool {
+  word_start   | false             | false  // a base that a line may start with
+  letter       | false             | false  // a base inside a word
+  mark         | true              | false
+  joined       | true              | false  // any other part of a cluster, such as a skin tone
+  space        | false             | true
+  line_break   | false             | true
+}
+
+// One character as it's printed.
+pub data Glyph { char: Char, width: CharWidth, role: Role }
+
+pub const space = Glyph { char: ' ', width: 1, role: :space }
+
+pub fn width_of(glyphs: [Glyph]) -> Int { glyphs.sum(glyph => Int(glyph.width)) }
+
+pub fn text_of(glyphs: [Glyph]) -> Text {
+  var text = ""
+  for glyph in glyphs { text.push_char(glyph.char) }
+  text
+}
+
+// An attached glyph never comes first, or after a blank, which wrapping may leave out.
+pub spec fn has_every_base(glyphs: [Glyph]) -> Bool {
+  every at, glyph in glyphs {
+    if glyph.role.is_attached { at > 0 and not glyphs[at - 1].role.is_blank }
+  }
+}
+
+pub type Cell { pub readonly glyphs: List<Glyph> }
+  claim has_every_base(@glyphs)
+
+pub fn Cell.new(text: Str, ruler: Ruler) -> Cell {
+  var builder = Builder {}
+  for grapheme in unicode.graphemes(text) {
+    var continues_grapheme = false
+    for char in grapheme.chars {
+      builder.add(char, continues_grapheme, ruler)
+      continues_grapheme = true
+    }
+  }
+
+  Cell { glyphs: builder.glyphs }
+}
+
+// A word ends at a blank or a zero-width space. Chinese and Japanese have no spaces, so one also
+// ends beside a wide character, unless that would strand punctuation.
+fn role_after(previous: Glyph?, base: Measure?, next: Measure) -> Role {
+  some(last) = previous else return :word_start
+  if last.role.is_blank or last.char == '\u{200b}' { return :word_start }
+  some(before) = base else return :letter
+  strands_punctuation = before.kind is :opening or next.kind is :closing
+  if (before.is_wide or next.is_wide) and not strands_punctuation { :word_start } else { :letter }
+}
+
+type Builder {
+  glyphs: List<Glyph> = [],
+  base: Measure? = none,  // of the character that a mark would combine with, if there is one
+}
+  claim has_every_base(@glyphs)
+
+fn Builder.add(edit self, char: Char, continues_grapheme: Bool, ruler: Ruler) {
+  claim if ruler.measure(char).kind is :mark {
+    @glyphs.last() == Glyph { char, width: ruler.measure(char).width, role: :mark }
+  }
+
+  measure = ruler.measure(char)
+  joined = Glyph { char, width: measure.width, role: :joined }
+  match measure.kind {
+    :space => {
+      @glyphs.push(space)
+      @base = measure
+    }
+    :line_break => {
+      // CR LF is one grapheme, and so one break.
+      if not continues_grapheme { @glyphs.push(Glyph { ..space, role: :line_break }) }
+      @base = none
+    }
+    :control => @add_escape(char, measure)
+    :mark => {
+      @ensure_base(ruler)
+      @glyphs.push(Glyph { ..joined, role: :mark })
+    }
+    :invisible if @can_attach() => @glyphs.push(joined)
+    :invisible => {
+      @start_cluster(char, measure)
+      @base = none
+    }
+    :ordinary | :opening | :closing if continues_grapheme and @can_attach() => @glyphs.push(joined)
+    :ordinary | :opening | :closing => @start_cluster(char, measure)
+  }
+}
+
+fn Builder.can_attach(self) -> Bool { @glyphs.last() is some(last) and not last.role.is_blank }
+
+fn Builder.start_cluster(edit self, char: Char, measure: Measure) {
+  role = role_after(@glyphs.last(), @base, measure)
+  @glyphs.push(Glyph { char, width: measure.width, role })
+  @base = measure
+}
+
+// An escape such as \x1b is one cluster, so that it's never split.
+fn Builder.add_escape(edit self, char: Char, measure: Measure) {
+  @start_cluster('\\', Measure { ..measure, width: 1, is_wide: false })
+  code = if Int(char) <= 0xff { "x{Int(char).hex(2)}" } else { "u{Int(char).hex(4)}" }
+  for part in code.chars { @glyphs.push(Glyph { char: part, width: 1, role: :joined }) }
+  @base = none
+}
+
+// A mark with no base would combine with the table's padding, or with an escape.
+fn Builder.ensure_base(edit self, ruler: Ruler) {
+  claim @can_attach()
+
+  if @glyphs.is_empty() or @base is none {
+    @start_cluster(dotted_circle, ruler.measure(dotted_circle))
+  } else if not @can_attach() {
+    // The mark is on a space, which wrapping now has to keep.
+    @glyphs[@glyphs.size - 1].role = :word_start
+  }
+}

@@ -1,0 +1,57 @@
+import ./samples { Fragment, cell_of, text_from }
+
+// Shows a cell with / before each word, and · between the clusters of a word.
+fn outline(text: Str) -> Text {
+  var shown = ""
+  for glyph in cell_of(text).glyphs {
+    shown.add(match glyph.role {
+      :word_start => "/{glyph.char}"
+      :letter => "·{glyph.char}"
+      :mark | :joined => "{glyph.char}"
+      :space => "_"
+      :line_break => "$"
+    })
+  }
+
+  shown
+}
+
+test "a cell is as wide as its characters" {
+  expect width_of(cell_of("山田 Zoe\u{308}").glyphs) == 8
+  expect width_of(cell_of("café", :narrow).glyphs) == 4
+  expect width_of(cell_of("café", :wide).glyphs) == 5
+  expect width_of(cell_of("\u{1112}\u{1161}\u{11ab}").glyphs) == 2
+  expect width_of(cell_of("\x1b").glyphs) == 4
+}
+
+test "words end at blanks, and beside wide characters but not their punctuation" {
+  expect outline("ab c\td\r\ne\n\nf") == "/a·b_/c_/d$/e$$/f"
+  expect outline("ab\u{200b}cd") == "/a·b\u{200b}/c·d"
+  expect outline("山「コー」だ。ok") == "/山/「·コ·ー·」/だ·。/o·k"
+  expect cell_of("éé", :wide).glyphs[1].role == :letter
+}
+
+test "whatever a reader sees as one character is one cluster" {
+  text = each("e\u{323}\u{302}", "か\u{3099}", "ｶﾞ", "कि", "က\u{102c}", "🇯🇵", "👍🏽", "👩\u{200d}💻")
+  expect outline(text) == "/{text}"
+}
+
+test "a control character is shown as an escape" {
+  expect outline("a\x1b[0") == `/a·\x1b·[·0`
+  expect outline("\0\u{9b}\u{202e}") == `/\x00·\x9b·\u202e`
+}
+
+test "a mark with no base is given one, and a space can be one" {
+  expect outline("\u{301}") == "/◌\u{301}"
+  expect outline("a\n\u{301}\u{302}") == "/a$/◌\u{301}\u{302}"
+  expect outline("\x07\u{301}") == "/\\x07·◌\u{301}"
+  expect outline("\u{200b}\u{301}") == "/\u{200b}/◌\u{301}"
+  expect outline("a \u{301}") == "/a/ \u{301}"
+}
+
+test "a cell has its text, changed only to be safe" (fragments: List<Fragment>) {
+  text = text_from(fragments)
+  var expected = text.replace("\x1b", `\x1b`).replace("\u{202e}", `\u202e`)
+  for blank in ["\r\n", "\r", "\n", "\t"] { expected = expected.replace(blank, " ") }
+  expect text_of(cell_of(text).glyphs).replace("◌", "") == expected
+}

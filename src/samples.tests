@@ -1,0 +1,31 @@
+// Helpers that the tests of several modules share.
+import ./cell { Cell }
+import ./ruler { Ambiguous, Ruler }
+
+pub fn cell_of(text: Str, ambiguous: Ambiguous = :narrow) -> Cell {
+  Cell.new(text, Ruler.new(Set.of(text.char_list()), ambiguous))
+}
+
+// Generated text rarely has anything awkward in it, so it's built from these.
+pub table Fragment | text: Str {
+  letter           | "a"
+  word             | "table"
+  space            | " "
+  ambiguous        | "é"
+  accent           | "\u{301}"
+  spacing_mark     | "\u{93e}"
+  kanji            | "山"
+  full_stop        | "。"
+  newline          | "\n"
+  carriage_return  | "\r"
+  tab              | "\t"
+  escape           | "\x1b"
+  override         | "\u{202e}"
+  joiner           | "\u{200d}"
+  zero_width_space | "\u{200b}"
+  emoji            | "👩"
+}
+
+pub fn text_from(fragments: [Fragment]) -> Text {
+  fragments.map(fragment => fragment.text).join("")
+}
