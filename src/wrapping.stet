@@ -1,0 +1,85 @@
+// Breaks a cell into lines.
+import ./cell { Cell, Glyph, has_every_base, width_of }
+
+pub spec fn without_blanks(glyphs: [Glyph]) -> [Glyph] {
+  glyphs.filter(glyph => not glyph.role.is_blank)
+}
+
+spec fn is_between_clusters(glyphs: [Glyph], at: Int) -> Bool {
+  at == glyphs.size or 0 <= at < glyphs.size and not glyphs[at].role.is_attached
+}
+
+// Puts as many words on each line as fit. A word is only cut if it doesn't fit on a line by itself.
+// `width` has to have room for the cell's widest cluster.
+pub fn wrap(cell: Cell, width: Size) -> List<[Glyph]> {
+  claim every line in result { width_of(line) <= width }
+
+  // Only blanks are left out, and the rest stays in order.
+  claim result.flat_map(line => without_blanks(line)) == without_blanks(cell.glyphs)
+
+  // So a mark still follows the same base, and on the same line.
+  claim every line in result { has_every_base(line) }
+
+  glyphs = cell.glyphs[..]
+  var lines = List<[Glyph]>(), start = skip_spaces(glyphs, 0)
+  while start < glyphs.size {
+    invariant is_between_clusters(glyphs, start)
+    invariant lines.flat_map(line => without_blanks(line)) == without_blanks(glyphs[..start])
+    invariant every line in lines { width_of(line) <= width and has_every_base(line) }
+
+    end = line_end(glyphs, start, width)
+    lines.push(glyphs[start..end])
+    next = next_line_start(glyphs, end)
+    if next == start { panic("a column has room for its widest cluster") }
+    start = next
+  }
+
+  lines
+}
+
+fn line_end(glyphs: [Glyph], start: Size, width: Size) -> Size {
+  proved require is_between_clusters(glyphs, start)
+  claim start <= result and is_between_clusters(glyphs, result)
+  claim width_of(glyphs[start..result]) <= width
+
+  var used = 0, cluster_start = start, word_end = start
+  for at in start..glyphs.size {
+    invariant used == width_of(glyphs[start..at]) and used <= width
+    invariant start <= cluster_start <= at and is_between_clusters(glyphs, cluster_start)
+    invariant start <= word_end <= at and is_between_clusters(glyphs, word_end)
+    invariant width_of(glyphs[start..cluster_start]) <= width
+    invariant width_of(glyphs[start..word_end]) <= width
+
+    match glyphs[at].role {
+      :line_break => return at
+      :word_start | :space => word_end = at
+      :letter => cluster_start = at
+      :mark | :joined => {}
+    }
+
+    used += glyphs[at].width
+    if used > width {
+      return if word_end > start { word_end } else { cluster_start }
+    }
+  }
+
+  glyphs.size
+}
+
+// Skips the blanks at the end of a line, up to one line break, and the spaces that follow it.
+fn next_line_start(glyphs: [Glyph], end: Size) -> Size {
+  require end <= glyphs.size
+  claim end <= result <= glyphs.size and every at in end..result { glyphs[at].role.is_blank }
+
+  at = skip_spaces(glyphs, end)
+  if at < glyphs.size and glyphs[at].role is :line_break { skip_spaces(glyphs, at + 1) } else { at }
+}
+
+fn skip_spaces(glyphs: [Glyph], start: Size) -> Size {
+  require start <= glyphs.size
+  claim start <= result <= glyphs.size and every at in start..result { glyphs[at].role.is_blank }
+
+  var at = start
+  while at < glyphs.size and glyphs[at].role is :space { at += 1 }
+  at
+}

@@ -1,0 +1,44 @@
+import ./cell { text_of }
+import ./samples { Fragment, cell_of, text_from }
+
+fn wrapped(text: Str, width: Size) -> List<Text> {
+  cell = cell_of(text)
+  wrap(cell, width).map(line => text_of(line).trim_end())
+}
+
+test "lines break between words" {
+  expect wrapped("the quick brown fox", 9) == ["the quick", "brown fox"]
+  expect wrapped("the quick brown fox", 8) == ["the", "quick", "brown", "fox"]
+  expect wrapped("a 10\u{a0}kg", 5) == ["a", "10\u{a0}kg"]
+}
+
+test "a word is cut only if no line could hold it" {
+  expect wrapped("a Lüdenscheid b", 6) == ["a", "Lüdens", "cheid", "b"]
+}
+
+test "a wide character is never halved, and keeps its punctuation" {
+  expect wrapped("山田太郎", 5) == ["山田", "太郎"]
+  expect wrapped("東京都。港区", 6) == ["東京", "都。港", "区"]
+}
+
+test "an accent stays with its letter, even when it takes room" {
+  expect wrapped("e\u{301}e\u{301}\u{323}e", 1) == ["e\u{301}", "e\u{301}\u{323}", "e"]
+  expect wrapped("aकि", 2) == ["a", "कि"]
+  expect wrapped("ab \u{301}c", 2) == ["ab", " \u{301}c"]
+}
+
+test "line breaks are kept, and spaces at the start of a line aren't" {
+  expect wrapped(" a  b \r\n  c\n\nd\n", 9) == ["a  b", "c", "", "d"]
+  expect wrapped("ab  \ncd", 2) == ["ab", "cd"]
+  expect wrapped("", 1).is_empty() and wrapped("  ", 1).is_empty()
+}
+
+test "a wider column never needs more lines" (fragments: List<Fragment>) {
+  cell = cell_of(text_from(fragments))
+
+  // No cluster is wider than an escape and all the spacing marks.
+  narrowest = 6 + fragments.count(fragment => fragment is :spacing_mark | :emoji) * 2
+  for width in narrowest..narrowest + 20 {
+    expect wrap(cell, width + 1).size <= wrap(cell, width).size
+  }
+}
