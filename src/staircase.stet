@@ -1,0 +1,59 @@
+// A number that falls, or stays the same, as a column gets more than its minimum width.
+
+// From `extra` cells on, the number is `value`.
+pub data Step { extra: Size, value: Int }
+
+// Most cells never wrap, and so have no steps to store.
+pub type Staircase { first: Int, pub readonly steps: List<Step> = [] }
+
+// Finds where `value_at` falls. It bisects, since each call may wrap a long text.
+pub fn Staircase.new(max_extra: Size, value_at: fn(Size) -> Int) -> Staircase {
+  first = value_at(0)
+  var steps = List<Step>(), reached = Step { extra: 0, value: first }
+
+  // The points to the right of `reached` whose values are known, with the nearest last.
+  var ahead = List<Step>()
+  if max_extra > 0 {
+    ahead.push(Step { extra: max_extra, value: value_at(max_extra) })
+  }
+
+  while ahead.last() is some(next) {
+    if next.value < reached.value and next.extra - reached.extra > 1 {
+      middle = (reached.extra + next.extra) / 2
+      ahead.push(Step { extra: middle, value: value_at(middle) })
+      continue
+    }
+
+    if next.value < reached.value { steps.push(next) }
+    reached = next
+    _ = ahead.pop()
+  }
+
+  Staircase { first, steps }
+}
+
+pub fn Staircase.sum_of_squares(parts: [Staircase]) -> Staircase {
+  var falls = Map<Size, Int>()
+  for part in parts {
+    var before = part.first
+    for step in part.steps {
+      falls.get_or_insert(step.extra, 0) += before.pow(2) - step.value.pow(2)
+      before = step.value
+    }
+  }
+
+  first = parts.sum(part => part.first.pow(2))
+  var steps = List<Step>(), value = first
+  for fall in falls.entry_list().sorted_by(entry => entry.key) {
+    value -= fall.value
+    steps.push(Step { extra: fall.key, value })
+  }
+
+  Staircase { first, steps }
+}
+
+// Returns the least extra width that gives the same value as `extra` does, with that value.
+pub fn Staircase.step_at(self, extra: Size) -> Step {
+  passed = @steps.partition_point(step => step.extra <= extra)
+  if passed == 0 { Step { extra: 0, value: @first } } else { @steps[passed - 1] }
+}
