@@ -1,0 +1,108 @@
+// Chooses which columns to show, and how wide each one is.
+import ./cell { Cell, Role, width_of }
+import ./dropping { Need, ScreenWidth, column_frame, kept_columns, room_for, table_frame }
+import ./sharing
+import ./staircase { Staircase }
+import ./wrapping { wrap }
+
+// By default a column has room for its longest word, unless that's wider than this.
+const widest_whole_word = 12
+
+// The first cell is the heading.
+pub data Column { cells: List<Cell>, priority: Int = 0, minimum: ScreenWidth? = none }
+
+// A column that's shown, by its position in the input, and the width of its text.
+pub data Slot { column: Size, width: Size }
+
+pub spec fn table_width(slots: [Slot]) -> Int {
+  table_frame + slots.sum(slot => slot.width + column_frame)
+}
+
+pub spec fn follows_needs(slots: [Slot], needs: [Need], screen: ScreenWidth) -> Bool {
+  slots.map(slot => Int(slot.column))
+      == range_list(0, needs.size).filter(at => kept_columns(needs, screen)[at])
+    and every slot in slots {
+      slot.column < needs.size and slot.width >= needs[slot.column].minimum
+    }
+}
+
+// Not even the most important column fits.
+pub data TooNarrow { needed: Int }
+
+// Returns the columns to show, in their order. There has to be at least one to choose from.
+pub fn lay_out(columns: [Column], screen: ScreenWidth) -> List<Slot> {
+  claim if succeeds { table_width(result) <= screen }
+
+  // It shows just the columns that are kept, and none is narrower than its minimum.
+  claim if succeeds { follows_needs(result, needs_of(columns, screen), screen) }
+
+  needs = needs_of(columns, screen)
+  narrowest = slots_at_minimum(needs, screen)
+  if narrowest.is_empty() {
+    first = needs.max_by(need => need.priority) else panic("a table has a column")
+    fail TooNarrow { needed: table_frame + first.minimum + column_frame }
+  }
+
+  spare = screen - table_frame - narrowest.sum(slot => slot.width + column_frame)
+  extras =
+    sharing.share(narrowest.map(slot => heights(columns[slot.column], slot.width, spare)), spare)
+  var slots = List<Slot>()
+  for at, slot in narrowest {
+    invariant table_width(slots) == table_width(narrowest[..at]) + extras[..at].sum()
+
+    slots.push(Slot { ..slot, width: slot.width + extras[at] })
+  }
+
+  slots
+}
+
+pub fn needs_of(columns: [Column], screen: ScreenWidth) -> List<Need> {
+  columns.map(column => Need { minimum: minimum_width(column, screen), priority: column.priority })
+}
+
+fn slots_at_minimum(needs: [Need], screen: ScreenWidth) -> List<Slot> {
+  claim table_width(result) <= screen and follows_needs(result, needs, screen)
+
+  is_kept = kept_columns(needs, screen)
+  var slots = List<Slot>()
+  for column, need in needs {
+    invariant table_width(slots)
+      == table_frame + range_list(0, column).sum(at => room_for(needs[at], is_kept[at]))
+
+    if is_kept[column] { slots.push(Slot { column, width: need.minimum }) }
+  }
+
+  slots
+}
+
+fn minimum_width(column: Column, screen: ScreenWidth) -> Size {
+  widest_cluster = widest_run(column, role => not role.is_attached)
+  preferred = column.minimum else {
+    widest_word = widest_run(column, role => role.is_blank)
+    min(widest_word, min(widest_whole_word, screen - table_frame - column_frame))
+  }
+
+  max(max(preferred, widest_cluster), 1)
+}
+
+// Returns the width of the widest run of glyphs in any cell, leaving blanks out.
+fn widest_run(column: Column, starts_run: fn(Role) -> Bool) -> Size {
+  var widest = 0
+  for cell in column.cells {
+    var run = 0
+    for glyph in cell.glyphs {
+      if starts_run(glyph.role) { run = 0 }
+      if not glyph.role.is_blank { run += glyph.width }
+      widest = max(widest, run)
+    }
+  }
+
+  widest
+}
+
+fn heights(column: Column, minimum: Size, spare: Size) -> sharing.Heights {
+  column.cells.map(cell => {
+    useful_extra = min(spare, max(width_of(cell.glyphs) - minimum, 0))
+    Staircase.new(useful_extra, extra => max(wrap(cell, minimum + extra).size, 1))
+  })
+}

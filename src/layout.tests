@@ -1,0 +1,40 @@
+import ./samples { cell_of }
+
+fn column_of(texts: [Str], priority: Int = 0, minimum: ScreenWidth? = none) -> Column {
+  Column { cells: texts.map(text => cell_of(text)), priority, minimum }
+}
+
+fn placed(columns: [Column], screen: ScreenWidth) -> List<(Int, Int)> {
+  lay_out(columns, screen).map(slot => (slot.column, slot.width))
+}
+
+test "a column's minimum is its longest word, up to twelve cells" {
+  expect minimum_width(column_of(["name", "山田太郎 Jo"]), 80) == 8
+  expect minimum_width(column_of(["Donaudampfschifffahrt"]), 80) == 12
+  expect minimum_width(column_of([""]), 80) == 1
+}
+
+test "a long word is cut sooner than fail on a narrow screen" {
+  expect placed([column_of(["Donaudampfschifffahrt"])], 10) == [(0, 6)]
+}
+
+test "a minimum that the user sets is kept to, but always has room for a cluster" {
+  expect placed([column_of(["a"], minimum: 20)], 80) == [(0, 20)]
+  expect minimum_width(column_of(["table"], minimum: 1), 80) == 1
+  expect minimum_width(column_of(["a山"], minimum: 1), 80) == 2
+  expect minimum_width(column_of(["a\x1b"], minimum: 1), 80) == 4
+}
+
+test "as the screen narrows, columns wrap before any is dropped" {
+  columns = [column_of(["id"]), column_of(["one two six"], priority: 1)]
+  expect placed(columns, 80) == [(0, 2), (1, 11)]
+  expect placed(columns, 19) == [(0, 2), (1, 7)]
+  expect placed(columns, 12) == [(0, 2), (1, 3)]
+  expect placed(columns, 11) == [(1, 7)]
+}
+
+test "if the most important column doesn't fit, the failure says what it needs" {
+  columns = [column_of(["a"]), column_of(["山"], priority: 1), column_of(["\x1b"], priority: 1)]
+  expect lay_out(columns, each(1..6)) fails TooNarrow { needed: 6 }
+  expect placed(columns, 6) == [(1, 2)]
+}
