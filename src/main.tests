@@ -1,0 +1,59 @@
+// These tests run the real main, and the real Python, on a simulated machine.
+import server/scenarios { CommandResult, run_command }
+
+const people = "name,city\n山田 太郎,Kyoto\nZoe\u{308},Le Mans\n"
+
+fn with_tool(scene: fn()) {
+  scenarios.run(main, autostart: false, files: [("people.csv", people)], scene)
+}
+
+fn failed(exit_code: u8, message: Str) -> CommandResult {
+  CommandResult { exit_code, stderr: "lineup: {message}\n" }
+}
+
+test "a file or standard input is printed as a table" with scenarios {
+  expected = """
+    +-----------+---------+
+    | name      | city    |
+    +-----------+---------+
+    | 山田 太郎 | Kyoto   |
+    | Zoe\u{308}       | Le Mans |
+    +-----------+---------+
+
+    """
+  with_tool(() => {
+    expect run_command("people.csv") == CommandResult { stdout: expected }
+    expect run_command("", input: people) == CommandResult { stdout: expected }
+    expect run_command("- --format tsv", input: people.replace(",", "\t"))
+      == CommandResult { stdout: expected }
+  })
+}
+
+test "the width is 80 unless it's given" with scenarios {
+  with_tool(() => {
+    expect run_command("", input: "x".repeat(200)).stdout.lines()[0].size <= 80
+    expect run_command("", input: "x".repeat(76)).stdout.lines().size == 3
+    expect run_command("", input: "x".repeat(77)).stdout.lines().size == 4
+    expect run_command("-w 81", input: "x".repeat(77)).stdout.lines().size == 3
+  })
+}
+
+test "the policy for ambiguous characters sets their width" with scenarios {
+  with_tool(() => {
+    expect run_command("", input: "°C").stdout == "+----+\n| °C |\n+----+\n"
+    expect run_command("--ambiguous wide", input: "°C").stdout == "+-----+\n| °C |\n+-----+\n"
+  })
+}
+
+test "each failure has its message and exit code, and prints no table" with scenarios {
+  with_tool(() => {
+    expect run_command("", input: "a\n1,2")
+      == failed(1, "line 2: it has 2 cells, but the headings have 1")
+    expect run_command("people.csv -w 5")
+      == failed(1, "the most important column needs a width of 6")
+    expect run_command("missing") == failed(2, "\"missing\": no such file or folder")
+    for width in ["0", "65536", "wide"] {
+      expect run_command("people.csv -w {width}").exit_code == 2
+    }
+  })
+}

@@ -1,0 +1,45 @@
+// Reads the input into rows of text.
+import csv
+
+pub table Format | separator: csv.Separator | quotes: csv.QuoteMode {
+  csv            | ','                      | :allow_stray
+  tsv            | '\t'                     | :off
+}
+
+// The headings, and then the rows below them.
+pub type Rows = List<List<Text>> where not it.is_empty()
+
+pub data BadInput { message: Text }
+
+pub fn parse(input: [u8], format: Format) -> Rows {
+  claim if succeeds {
+    every row in result { row.size == result[0].size }
+  }
+
+  text = input.utf8() else fail BadInput { message: "line {first_bad_line(input)}: it isn't UTF-8" }
+  leniency = csv.Leniency { quotes: format.quotes, allow_lone_cr: true }
+  strict = csv.repair(text, format.separator, leniency)
+  var reader = csv.reader(strict, format.separator), rows = List<List<Text>>()
+  while (reader.next() catch e {
+    fail BadInput { message: "line {e.line}: {e.kind.message()}" }
+  }) {
+    if rows.first() is some(headings) and reader.row.size != headings.size {
+      counts = "{reader.row.size.with_noun("cell", "cells")}, but the headings have {headings.size}"
+      fail BadInput { message: "line {reader.line}: it has {counts}" }
+    }
+
+    rows.push(reader.row)
+  }
+
+  if rows.is_empty() {
+    fail BadInput { message: "the input is empty, so it has no headings" }
+  }
+
+  rows
+}
+
+fn first_bad_line(input: [u8]) -> Int {
+  before = input.split('\n').list().find_where(line => line.utf8() is none)
+    else panic("LF is never part of a longer character, so a line is at fault")
+  before + 1
+}

@@ -1,0 +1,25 @@
+test "CSV may have quotes, a byte-order mark, CR LF and blank lines" {
+  expect parse("\u{feff}a,b\r\n\r\n\"x,\ny\",5\" pipe\n,", :csv)
+    == [["a", "b"], ["x,\ny", "5\" pipe"], ["", ""]]
+}
+
+test "TSV has no quoting" {
+  expect parse("a\tb\n\"x\t\"y,z\"\n\t\n", :tsv) == [["a", "b"], ["\"x", "\"y,z\""], ["", ""]]
+}
+
+test "pasted control characters are read, and a stray CR doesn't start a row" {
+  expect parse("a\n\0\x1b[1m\x0c\nx\ry\n", each(Format.all)) == [["a"], ["\0\x1b[1m\x0c"], ["x y"]]
+}
+
+fn refusal(input: [u8]) -> Text {
+  _ = parse(input, :csv) catch e { return e.message }
+  "none"
+}
+
+test "bad input is refused with its line" {
+  expect refusal("") == "the input is empty, so it has no headings"
+  expect refusal("a,b\n\"1\n\",2\n3\n") == "line 4: it has 1 cell, but the headings have 2"
+  expect refusal("a\n1,2\n") == "line 2: it has 2 cells, but the headings have 1"
+  expect refusal(concat(["a\nb\ncaf", [0xe9], "\n"])) == "line 3: it isn't UTF-8"
+  expect refusal("a\n\"b\n") == "line 2: a quote isn't closed"
+}
