@@ -9,6 +9,7 @@ import ./cell { Cell }
 import ./drawing
 import ./dropping { ScreenWidth }
 import ./layout { Column }
+import ./preferences { Preference }
 import ./rows { Format, Rows }
 import ./ruler { Ambiguous, Ruler }
 
@@ -20,10 +21,20 @@ data Options {
   format: Format = :csv,           // how the rows are written
   width: ScreenWidth?,             // the screen's width (default: the terminal's, or 80)
   ambiguous: Ambiguous = :narrow,  // whether characters such as é and ° take one cell or two
+  // a column's priority (default: 0), of which the lowest is dropped first
+  priorities: List<Preference>,
+  minimums: List<Preference>,  // a column's least width (default: its longest word, up to 12)
 }
+  where minimums.all(minimum => ScreenWidth.of(minimum.value) is not none),
+    "--min has to be from 1 to 65535"
 
 Options is cli.Cli {
-  file as "FILE", format as "--format", width as "-w --width N", ambiguous as "--ambiguous"
+  file as "FILE",
+  format as "--format",
+  width as "-w --width N",
+  ambiguous as "--ambiguous",
+  priorities as "-p --priority HEADING=N",
+  minimums as "-m --min HEADING=N"
 }
 
 fn terminal_width() -> ScreenWidth? {
@@ -43,14 +54,21 @@ fn chars_in(table_rows: Rows) -> Set<Char> {
   chars
 }
 
+fn columns_of(texts: Rows, ruler: Ruler, options: Options) -> List<Column> {
+  priorities = preferences.for_columns(options.priorities, texts[0])
+  minimums = preferences.for_columns(options.minimums, texts[0])
+  List.filled_by(texts[0].size, at => Column {
+    cells: texts.map(row => Cell.new(row[at], ruler)),
+    priority: priorities[at] else 0,
+    minimum: minimums[at],
+  })
+}
+
 fn run(options: Options) {
   screen = options.width else terminal_width() else default_width
   texts = rows.parse(io.reader_or_stdin(options.file?.path()).read_all(), options.format)
   ruler = Ruler.new(chars_in(texts), options.ambiguous)
-  columns = List.filled_by(texts[0].size, at => Column {
-    cells: texts.map(row => Cell.new(row[at], ruler)),
-  })
-
+  columns = columns_of(texts, ruler, options)
   slots = layout.lay_out(columns, screen)
   io.with_stdout(print => drawing.draw(columns, slots, print))
 }
@@ -66,6 +84,7 @@ fn main() -> u8 {
       rows.BadInput(bad) => report(1, bad.message)
       layout.TooNarrow(narrow) =>
         report(1, "the most important column needs a width of {narrow.needed}")
+      preferences.UnknownHeading(unknown) => report(2, "no column is headed \"{unknown.heading}\"")
       io.Error(error) => report(2, "{error}")
     }
   }

@@ -57,3 +57,25 @@ test "each failure has its message and exit code, and prints no table" with scen
     }
   })
 }
+
+fn heading_line(options: Str) -> Text { run_command("people.csv {options}").stdout.lines()[1] }
+
+test "priorities and minimums decide which columns are shown" with scenarios {
+  with_tool(() => {
+    expect heading_line("-w 16") == "| name | city  |"
+    expect heading_line("-w 15") == "| name      |"
+    expect heading_line("-w 15 -p city=1") == "| city    |"
+    expect heading_line("-w 15 --priority name=-1") == "| city    |"
+    expect heading_line("-w 15 --min city=4") == "| name | city |"
+    expect heading_line("-w 80 -m city=80") == "| name      |"
+  })
+}
+
+test "a priority or a minimum that can't apply is refused" with scenarios {
+  with_tool(() => {
+    expect run_command("people.csv -p town=1") == failed(2, "no column is headed \"town\"")
+    for option in ["-p city", "-p city=high", "-m city=0", "-m city=65536", "-m town=1"] {
+      expect run_command("people.csv {option}").exit_code == 2
+    }
+  })
+}
