@@ -1,6 +1,6 @@
 // lineup [FILE] [--width N] [--ambiguous narrow|wide] …
 //
-// Prints rows as a table that fits the screen.
+// Prints rows as a table that fits the screen, and then any notes about it on standard error.
 import cli
 import io
 import system
@@ -9,6 +9,7 @@ import ./cell { Cell }
 import ./drawing
 import ./dropping { ScreenWidth }
 import ./layout { Column }
+import ./notes
 import ./preferences { Preference }
 import ./rows { Format, Rows }
 import ./ruler { Ambiguous, Ruler }
@@ -71,6 +72,9 @@ fn run(options: Options) {
   columns = columns_of(texts, ruler, options)
   slots = layout.lay_out(columns, screen)
   io.with_stdout(print => drawing.draw(columns, slots, print))
+  for note in notes.dropped_columns(columns, slots) + notes.doubts(texts, columns, slots, ruler) {
+    io.print_error("lineup: {note}")
+  }
 }
 
 fn report(exit_code: u8, message: Str) -> u8 {

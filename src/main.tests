@@ -79,3 +79,41 @@ test "a priority or a minimum that can't apply is refused" with scenarios {
     }
   })
 }
+
+fn notes_for(input: Str, options: Str = "") -> List<Text> {
+  outcome = run_command(options, input: input)
+  expect outcome.exit_code == 0
+  outcome.stderr.lines().map(line => line.trim_prefix("lineup: "))
+}
+
+test "each dropped column is noted, and its characters aren't" with scenarios {
+  with_tool(() => {
+    expect notes_for("\"\x1b\nb\",a,c\né,1,2", "-w 5 -p a=1")
+      == [`dropped column 1 "\x1b b" to fit the screen`, `dropped column 3 "c" to fit the screen`]
+  })
+}
+
+test "a doubt is noted once, with its characters and its first place" with scenarios {
+  with_tool(() => {
+    expect notes_for("a,b\n1,x\n2,é°é\nαβγδε,y", "--ambiguous wide") == [
+      "characters of ambiguous width were counted as wide (see --ambiguous): "
+        + `U+00E9 U+00B0 U+03B1 U+03B2 U+03B3 and 2 more, first in row 2 of column 2 "b"`,
+    ]
+    expect notes_for("a\x07") == [
+      `control characters are shown as escapes: U+0007, first in the heading of column 1 "a\x07"`,
+    ]
+  })
+}
+
+test "every kind of doubt has a note of its own" with scenarios {
+  with_tool(() => {
+    lines = notes_for("a\né\nकि\n\u{200b}\n👍🏽\n\u{1112}\u{1161}\n\u{e000}\n\u{378}\nא\n\x1b")
+    words = [
+      "ambiguous", "spacing", "format", "emoji", "Korean", "private", "Unicode", "right", "control",
+    ]
+    expect lines.size == ruler.Doubt.all.size
+    for at, word in words {
+      expect lines[at].contains(word) and lines[at].contains("row {at + 1} ")
+    }
+  })
+}

@@ -107,7 +107,7 @@ fn measure(char: Char, properties: Properties, ambiguous: Ambiguous) -> Measure 
 pub const dotted_circle: Char = '\u{25cc}'
 
 // Measures the characters that it was made for.
-pub type Ruler { measures: Map<Char, Measure> }
+pub type Ruler { pub readonly ambiguous: Ambiguous, measures: Map<Char, Measure> }
 
 // Looks the characters up in one call to Python, since a call for each would be slow.
 pub fn Ruler.new(chars: Set<Char>, ambiguous: Ambiguous) -> Ruler {
@@ -115,7 +115,7 @@ pub fn Ruler.new(chars: Set<Char>, ambiguous: Ambiguous) -> Ruler {
   answers = UnicodeData.describe(asked)
   var measures = Map<Char, Measure>()
   for at, char in asked { measures[char] = measure(char, answers[at], ambiguous) }
-  Ruler { measures }
+  Ruler { ambiguous, measures }
 }
 
 pub fn Ruler.measure(self, char: Char) -> Measure {
