@@ -54,6 +54,8 @@ pub fn Staircase.sum_of_squares(parts: [Staircase]) -> Staircase {
 
 // Returns the least extra width that gives the same value as `extra` does, with that value.
 pub fn Staircase.step_at(self, extra: Size) -> Step {
+  claim result.extra <= extra
+
   passed = @steps.partition_point(step => step.extra <= extra)
   if passed == 0 { Step { extra: 0, value: @first } } else { @steps[passed - 1] }
 }
