@@ -48,12 +48,17 @@ pub fn Cell.new(text: Str, ruler: Ruler) -> Cell {
   Cell { glyphs: builder.glyphs }
 }
 
-// A word ends at a blank or a zero-width space. Chinese and Japanese have no spaces, so one also
-// ends beside a wide character, unless that would strand punctuation.
-fn role_after(previous: Glyph?, base: Measure?, next: Measure) -> Role {
+// A word ends at a blank, a zero-width space, or a hyphen as in Anne-Marie but not -v or 2027-01.
+// Chinese and Japanese have no spaces, so one also ends beside a wide character, unless that would
+// strand punctuation.
+fn role_after(previous: Glyph?, base: Measure?, char: Char, next: Measure) -> Role {
   some(last) = previous else return :word_start
   if last.role.is_blank or last.char == '\u{200b}' { return :word_start }
   some(before) = base else return :letter
+  if before.kind is :dash and last.role is :letter and unicode.is_letter(char) {
+    return :word_start
+  }
+
   strands_punctuation = before.kind is :opening or next.kind is :closing
   if (before.is_wide or next.is_wide) and not strands_punctuation { :word_start } else { :letter }
 }
@@ -91,15 +96,16 @@ fn Builder.add(edit self, char: Char, continues_grapheme: Bool, ruler: Ruler) {
       @start_cluster(char, measure)
       @base = none
     }
-    :ordinary | :opening | :closing if continues_grapheme and @can_attach() => @glyphs.push(joined)
-    :ordinary | :opening | :closing => @start_cluster(char, measure)
+    :ordinary | :opening | :closing | :dash if continues_grapheme and @can_attach() =>
+      @glyphs.push(joined)
+    :ordinary | :opening | :closing | :dash => @start_cluster(char, measure)
   }
 }
 
 fn Builder.can_attach(self) -> Bool { @glyphs.last() is some(last) and not last.role.is_blank }
 
 fn Builder.start_cluster(edit self, char: Char, measure: Measure) {
-  role = role_after(@glyphs.last(), @base, measure)
+  role = role_after(@glyphs.last(), @base, char, measure)
   @glyphs.push(Glyph { char, width: measure.width, role })
   @base = measure
 }

@@ -31,6 +31,10 @@ test "words end at blanks, and beside wide characters but not their punctuation"
   expect cell_of("éé", :wide).glyphs[1].role == :letter
 }
 
+test "a word may end after a hyphen that's inside it" {
+  expect outline("a-b -v 1-2 a\u{2011}b") == "/a·-/b_/-·v_/1·-·2_/a·\u{2011}·b"
+}
+
 test "whatever a reader sees as one character is one cluster" {
   text = each("e\u{323}\u{302}", "か\u{3099}", "ｶﾞ", "कि", "က\u{102c}", "🇯🇵", "👍🏽", "👩\u{200d}💻")
   expect outline(text) == "/{text}"

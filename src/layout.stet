@@ -5,7 +5,8 @@ import ./sharing
 import ./staircase { Staircase }
 import ./wrapping { wrap }
 
-// By default a column has room for its longest word, unless that's wider than this.
+// By default a column has room for its longest word, unless that's wider than this. Only blanks end
+// a word here, so that a short Japanese name isn't stacked a character to a line.
 const widest_whole_word = 12
 
 // The first cell is the heading.

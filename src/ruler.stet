@@ -10,7 +10,8 @@ pub type Kind =
   | ordinary
   | opening  // belongs with what follows it, as ( and 「 do
   | closing  // belongs with what precedes it, as ), 。 and ー do
-  | mark     // combines with the character before it
+  | dash
+  | mark  // combines with the character before it
   | invisible
   | space
   | line_break
@@ -44,6 +45,7 @@ fn kind_of(char: Char, properties: Properties) -> Kind {
     :cc => :control
     :cf if properties.direction is :control => :control
     :cf if not is_drawn_format(char) => :invisible
+    :pd if char != '\u{2011}' => :dash  // That one is the non-breaking hyphen.
     :ps | :pi => :opening
     :pe | :pf | :po | :lm => :closing
     else => :ordinary

@@ -11,6 +11,7 @@ pub table Fragment | text: Str {
   letter           | "a"
   word             | "table"
   space            | " "
+  hyphen           | "-"
   ambiguous        | "é"
   accent           | "\u{301}"
   spacing_mark     | "\u{93e}"
