@@ -1,0 +1,22 @@
+#!/bin/sh
+# Runs the built program, $PROGRAM, on a long table, a huge cell and a great many columns.
+set -eu
+
+# The input is ASCII, so a line's length is its width.
+check() {
+  "$PROGRAM" --width "$1" in > out 2> notes
+  awk -v screen="$1" 'NR == 1 { width = length } length != width || width > screen { exit 1 }' out
+  test "$(grep -c '^|' out)" = "$(wc -l < in)"
+}
+
+awk 'BEGIN { for (row = 0; row < 200000; row++) print row ",Le Mans,a note that has to wrap " row }' > in
+check 40
+test ! -s notes
+
+awk 'BEGIN { for (word = 0; word < 1000000; word++) printf "word "; print ",b" }' > in
+check 200
+test "$(grep -o word out | wc -l)" = 1000000
+
+awk 'BEGIN { for (column = 1; column < 20000; column++) printf "a b c,"; print "z" }' > in
+check 65535
+test "$(wc -l < notes)" = $((20000 - 65534 / 4))

@@ -1,0 +1,95 @@
+#!/usr/bin/env python3
+"""Measures what the built program, $PROGRAM, prints, by README.md's policy and none of its code."""
+import csv
+import functools
+import io
+import os
+import random
+import subprocess
+import sys
+import unicodedata
+
+DRAWN_FORMATS = "\u00ad\u0600\u0601\u0602\u0603\u0604\u0605\u06dd\u070f\u0890\u0891\u08e2\U000110bd\U000110cd"
+BIDI_CONTROLS = "\u202a\u202b\u202c\u202d\u202e\u2066\u2067\u2068\u2069"
+BLANKS = " \t\r\n\u2028\u2029"
+
+
+@functools.cache
+def char_width(char, policy):
+    if unicodedata.category(char) in ("Mn", "Me", "Cf") and char not in DRAWN_FORMATS:
+        return 0
+    if "\u1160" <= char <= "\u11ff" or "\ud7b0" <= char <= "\ud7ff":
+        return 0
+    return {"W": 2, "F": 2, "A": 2 if policy == "wide" else 1}.get(unicodedata.east_asian_width(char), 1)
+
+
+def is_mark(char):
+    return unicodedata.category(char).startswith("M")
+
+
+def escaped(char):
+    if char in BIDI_CONTROLS:
+        return f"\\u{ord(char):04x}"
+    return f"\\x{ord(char):02x}" if unicodedata.category(char) == "Cc" else char
+
+
+def without_blanks(text):
+    """Also leaves out the dotted circle, which the program adds as a base."""
+    return "".join(char for char in text if char not in BLANKS + "◌")
+
+
+def printed_lines(rows, width, policy):
+    source = io.StringIO()
+    csv.writer(source, quoting=csv.QUOTE_ALL).writerows(rows)
+    command = [os.environ["PROGRAM"], f"--width={width}", f"--ambiguous={policy}"]
+    run = subprocess.run(command, input=source.getvalue().encode(), capture_output=True, check=True)
+    lines = run.stdout.decode().removesuffix("\n").split("\n")
+
+    widths = {sum(char_width(char, policy) for char in line) for line in lines}
+    assert len(widths) == 1 and max(widths) <= width, widths
+    for char in set("".join(lines)) | set(run.stderr.decode().replace("\n", "")):
+        assert escaped(char) == char and char not in "\u2028\u2029", ascii(char)
+    return lines, run.stderr.decode()
+
+
+def check_table(rows, width, policy):
+    """Reads the cells back from the table. No cell may have | or : in it."""
+    lines, notes = printed_lines(rows, width, policy)
+    shown = [at for at in range(len(rows[0])) if f"dropped column {at + 1} " not in notes]
+    printed_rows = []
+    for line in lines:
+        if line.startswith("|"):
+            printed_rows.append([[] for _ in shown])
+        if not line.startswith("+"):
+            for pieces, piece in zip(printed_rows[-1], line.split(line[0])[1:-1], strict=True):
+                assert not is_mark(piece[1]), ascii(line)
+                pieces.append(piece)
+
+    for row, printed in zip(rows, printed_rows, strict=True):
+        for at, pieces in zip(shown, printed):
+            expected = "".join(map(escaped, without_blanks(row[at])))
+            assert without_blanks("".join(pieces)) == expected, ascii((row[at], pieces))
+
+
+def check_random_tables():
+    fragments = [*"a é山。「-\u0301\u3099\u093e\n\r\t\0\x1b\x9b\u202e\u200b\u200d\ufe0f\u0600\u1112\u1161👍🏽🇯א", "table "]
+    for seed in range(200):
+        rng = random.Random(seed)
+        columns = rng.randint(1, 6)
+        rows = [
+            ["".join(rng.choices(fragments, k=rng.randint(0, 25))) for _ in range(columns)]
+            for _ in range(rng.randint(1, 5))
+        ]
+        check_table(rows, rng.randint(24, 100), rng.choice(["narrow", "wide"]))
+
+
+def check_every_character():
+    chars = [chr(code) for code in range(sys.maxunicode + 1) if not 0xD800 <= code <= 0xDFFF]
+    chars = [char for char in chars if char not in "|:"]
+    rows = [["x".join(chars[at : at + 32])] for at in range(0, len(chars), 32)]
+    for policy in ["narrow", "wide"]:
+        check_table(rows, 41, policy)
+
+
+check_random_tables()
+check_every_character()
