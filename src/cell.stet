@@ -96,8 +96,10 @@ fn Builder.add(edit self, char: Char, continues_grapheme: Bool, ruler: Ruler) {
       @start_cluster(char, measure)
       @base = none
     }
-    :ordinary | :opening | :closing | :dash if continues_grapheme and @can_attach() =>
+    :ordinary | :opening | :closing | :dash if continues_grapheme and @can_attach() => {
       @glyphs.push(joined)
+      if @base is none { @base = measure }
+    }
     :ordinary | :opening | :closing | :dash => @start_cluster(char, measure)
   }
 }

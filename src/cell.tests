@@ -59,3 +59,13 @@ test "a cell has its text, changed only to be safe" (fragments: List<Fragment>) 
   for blank in ["\r\n", "\r", "\n", "\t"] { expected = expected.replace(blank, " ") }
   expect text_of(cell_of(text).glyphs).replace("◌", "") == expected
 }
+
+test "a mark keeps a base that's itself joined to an invisible character" {
+  expect outline("\u{200d}🏽\u{301}") == "/\u{200d}🏽\u{301}"
+}
+
+test "a dotted circle never comes between a mark and a visible base" (before: List<Fragment>) {
+  text = text_from(before) + each("a", "山", "🏽") + each("", "\u{200d}")
+  shown = text_of(cell_of(text).glyphs)
+  expect text_of(cell_of(text + "\u{301}").glyphs) == shown + "\u{301}"
+}

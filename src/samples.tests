@@ -24,6 +24,7 @@ pub table Fragment | text: Str {
   override         | "\u{202e}"
   joiner           | "\u{200d}"
   zero_width_space | "\u{200b}"
+  skin_tone        | "🏽"
   emoji            | "👩"
 }
 

@@ -36,8 +36,8 @@ test "line breaks are kept, and spaces at the start of a line aren't" {
 test "a wider column never needs more lines" (fragments: List<Fragment>) {
   cell = cell_of(text_from(fragments))
 
-  // No cluster is wider than an escape and all the spacing marks.
-  narrowest = 6 + fragments.count(fragment => fragment is :spacing_mark | :emoji) * 2
+  // No cluster is wider than an escape and everything that takes room when it's attached.
+  narrowest = 6 + fragments.count(fragment => fragment is :spacing_mark | :skin_tone | :emoji) * 2
   for width in narrowest..narrowest + 20 {
     expect wrap(cell, width + 1).size <= wrap(cell, width).size
   }
