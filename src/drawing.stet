@@ -24,9 +24,7 @@ fn rule_line(slots: [Slot]) -> List<Glyph> {
   claim width_of(result) == table_width(slots)
 
   var line: List<Glyph> = [frame('+')]
-  for at, slot in slots {
-    invariant width_of(line) == table_width(slots[..at])
-
+  for slot in slots {
     line.grow_by(slot.width + 2, frame('-'))
     line.push(frame('+'))
   }
@@ -54,8 +52,6 @@ fn row_line(cells: [List<[Glyph]>], slots: [Slot], number: Size) -> List<Glyph> 
   border = frame(if number == 0 { '|' } else { ':' })
   var line: List<Glyph> = [border]
   for at, slot in slots {
-    invariant width_of(line) == table_width(slots[..at])
-
     text = cells[at].get(number) else []
     line.push(space)
     line.extend(text)

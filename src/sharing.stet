@@ -37,7 +37,6 @@ fn shortest(columns: [Heights], guess: [Size], spare: Size, effort: Size) -> Lis
     Region { low: List.filled(columns.size, 0), high: columns.map(cells => useful_extra(cells)) },
   ]
   while effort_left > 0 and regions.pop() is some(region) {
-    invariant best.size == columns.size and best.sum() <= spare
     invariant every pending in regions { pending.low.size == columns.size }
 
     // Making a region costs about as much as looking at a few more rows.
@@ -106,8 +105,6 @@ fn widened(start: [Size], costs: [Staircase], spare: Size) -> List<Size> {
 
   var extras = copy start
   while best_offer(extras, costs, spare - extras.sum()) is some(offer) {
-    invariant extras.size == start.size and extras.sum() <= spare
-
     extras[offer.column] += offer.added
   }
 

@@ -23,9 +23,10 @@ pub fn wrap(cell: Cell, width: Size) -> List<[Glyph]> {
   glyphs = cell.glyphs[..]
   var lines = List<[Glyph]>(), start = skip_spaces(glyphs, 0)
   while start < glyphs.size {
-    invariant is_between_clusters(glyphs, start)
     invariant lines.flat_map(line => without_blanks(line)) == without_blanks(glyphs[..start])
-    invariant every line in lines { width_of(line) <= width and has_every_base(line) }
+
+    // A line ends between clusters, and skipping blanks can't lead into one, as no blank is a base.
+    invariant is_between_clusters(glyphs, start)
 
     end = line_end(glyphs, start, width)
     lines.push(glyphs[start..end])
@@ -45,10 +46,6 @@ fn line_end(glyphs: [Glyph], start: Size, width: Size) -> Size {
   var used = 0, cluster_start = start, word_end = start
   for at in start..glyphs.size {
     invariant used == width_of(glyphs[start..at]) and used <= width
-    invariant start <= cluster_start <= at and is_between_clusters(glyphs, cluster_start)
-    invariant start <= word_end <= at and is_between_clusters(glyphs, word_end)
-    invariant width_of(glyphs[start..cluster_start]) <= width
-    invariant width_of(glyphs[start..word_end]) <= width
 
     match glyphs[at].role {
       :line_break => return at
