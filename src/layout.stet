@@ -37,6 +37,9 @@ pub fn lay_out(columns: [Column], screen: ScreenWidth) -> List<Slot> {
   // It shows just the columns that are kept, and none is narrower than its minimum.
   claim if succeeds { follows_needs(result, needs_of(columns, screen), screen) }
 
+  // It only fails if no column is kept.
+  claim succeeds == kept_columns(needs_of(columns, screen), screen).has(true)
+
   needs = needs_of(columns, screen)
   narrowest = slots_at_minimum(needs, screen)
   if narrowest.is_empty() {

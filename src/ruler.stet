@@ -90,7 +90,7 @@ fn doubt_about(char: Char, properties: Properties, kind: Kind) -> Doubt? {
 }
 
 fn measure(char: Char, properties: Properties, ambiguous: Ambiguous) -> Measure {
-  // The policy decides the width of ambiguous characters only.
+  // An unambiguous character that takes room is as wide as its class says, whatever the policy.
   claim if properties.width_class is not :ambiguous and result.width > 0 {
     result.width == if properties.width_class is :wide | :fullwidth { 2 } else { 1 }
   }
