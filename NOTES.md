@@ -12,3 +12,15 @@
 4. Wrapping loses none of a cell's text, apart from spaces at the ends of lines, and keeps it in order.
 5. No pasted control character reaches the terminal.
 6. I'm told of each column that was dropped, and of each kind of character whose width is uncertain.
+
+## Other rules
+- A blank line in the input is skipped. A row with more or fewer cells than the headings is refused, and so is empty input.
+- In CSV, a quote inside an unquoted cell is text. Outside quotes, and in TSV, a lone CR is read as a space, unless the file's lines end that way.
+- Cells are aligned left. Spaces at the start or end of a cell's line aren't shown, and nor is a line break at the very end of a cell.
+- A line may break at a space, a zero-width space, after a hyphen inside a word if a letter follows, or beside a wide character unless that would strand punctuation. A word is cut, with no hyphen, only if it's wider than its column.
+- An emoji sequence, a flag, a syllable and an escape are never split, so a minimum width is raised to hold the widest one, even if the user set it.
+- A combining mark with no base, as at the start of a cell or after an escape, is shown on a dotted circle, ◌.
+- For the default minimum, only spaces and line breaks end a word. On a screen of under 16 cells, its limit of 12 shrinks to what one column can have.
+- A column is as wide as its `--min` even if its text is narrower. The table doesn't stretch to fill the screen.
+- A heading in an option matches every column that has it, ignoring the spaces around it and how its accents are composed. The last value given counts, and a heading that no column has is refused.
+- Uncertain characters are noted once for each kind, with up to five examples, and only for the columns that are shown. Rows are counted from the one below the headings. Notes don't change the exit code.
