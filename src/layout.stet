@@ -1,5 +1,5 @@
 // Chooses which columns to show, and how wide each one is.
-import ./cell { Cell, Role, width_of }
+import ./cell { Cell, Glyph, Role, width_of }
 import ./dropping { Need, ScreenWidth, column_frame, kept_columns, room_for, table_frame }
 import ./sharing
 import ./staircase { Staircase }
@@ -25,6 +25,43 @@ pub spec fn follows_needs(slots: [Slot], needs: [Need], screen: ScreenWidth) -> 
     and every slot in slots {
       slot.column < needs.size and slot.width >= needs[slot.column].minimum
     }
+}
+
+// A word is any stretch of a cell that has no space and no line break.
+spec fn words_fit(glyphs: [Glyph], width: Int) -> Bool {
+  every end in 0..=glyphs.size {
+    every start in 0..end {
+      if every at in start..end { glyphs[at].role is not :space | :line_break } {
+        width_of(glyphs[start..end]) <= width
+      }
+    }
+  }
+}
+
+spec fn clusters_fit(glyphs: [Glyph], width: Int) -> Bool {
+  every end in 0..=glyphs.size {
+    every start in 0..end {
+      if not glyphs[start].role.is_blank
+          and every at in start + 1..end { glyphs[at].role.is_attached } {
+        width_of(glyphs[start..end]) <= width
+      }
+    }
+  }
+}
+
+// The numbers are README.md's, and not the code's constants, so that a slip in those is caught.
+spec fn is_wide_enough(column: Column, screen: ScreenWidth, width: Int) -> Bool {
+  width >= 1
+    and every cell in column.cells { clusters_fit(cell.glyphs, width) }
+    and match column.minimum {
+      some(asked) => width >= asked
+      none => width >= min(12, screen - 4)
+        or every cell in column.cells { words_fit(cell.glyphs, width) }
+    }
+}
+
+spec fn is_minimum(column: Column, screen: ScreenWidth, width: Int) -> Bool {
+  is_wide_enough(column, screen, width) and not is_wide_enough(column, screen, width - 1)
 }
 
 // Not even the most important column fits.
@@ -61,6 +98,11 @@ pub fn lay_out(columns: [Column], screen: ScreenWidth) -> List<Slot> {
 }
 
 pub fn needs_of(columns: [Column], screen: ScreenWidth) -> List<Need> {
+  claim result.size == columns.size
+  claim every at, need in result {
+    need.priority == columns[at].priority and is_minimum(columns[at], screen, need.minimum)
+  }
+
   columns.map(column => Need { minimum: minimum_width(column, screen), priority: column.priority })
 }
 
@@ -80,6 +122,8 @@ fn slots_at_minimum(needs: [Need], screen: ScreenWidth) -> List<Slot> {
 }
 
 fn minimum_width(column: Column, screen: ScreenWidth) -> Size {
+  claim is_minimum(column, screen, result)
+
   widest_cluster = widest_run(column, role => not role.is_attached)
   preferred = column.minimum else {
     widest_word = widest_run(column, role => role.is_blank)
@@ -89,16 +133,56 @@ fn minimum_width(column: Column, screen: ScreenWidth) -> Size {
   max(max(preferred, widest_cluster), 1)
 }
 
+spec fn is_run(glyphs: [Glyph], start: Int, end: Int, starts_run: fn(Role) -> Bool) -> Bool {
+  0 <= start <= end <= glyphs.size and every at in start..end {
+    not glyphs[at].role.is_blank and (at == start or not starts_run(glyphs[at].role))
+  }
+}
+
+// Whether the runs in the first `count` glyphs fit.
+spec fn runs_fit(glyphs: [Glyph], count: Int, width: Int, starts_run: fn(Role) -> Bool) -> Bool {
+  every end in 0..=count {
+    every start in 0..end {
+      if is_run(glyphs, start, end, starts_run) { width_of(glyphs[start..end]) <= width }
+    }
+  }
+}
+
 // Returns the width of the widest run of glyphs in any cell, leaving blanks out.
 fn widest_run(column: Column, starts_run: fn(Role) -> Bool) -> Size {
+  claim every cell in column.cells { runs_fit(cell.glyphs, cell.glyphs.size, result, starts_run) }
+  claim result == 0 or any cell in column.cells {
+    not runs_fit(cell.glyphs, cell.glyphs.size, result - 1, starts_run)
+  }
+
   var widest = 0
-  for cell in column.cells {
-    var run = 0
-    for glyph in cell.glyphs {
-      if starts_run(glyph.role) { run = 0 }
-      if not glyph.role.is_blank { run += glyph.width }
-      widest = max(widest, run)
+  for cell in column.cells { widest = max(widest, widest_run_in(cell.glyphs, starts_run)) }
+  widest
+}
+
+fn widest_run_in(glyphs: [Glyph], starts_run: fn(Role) -> Bool) -> Size {
+  claim runs_fit(glyphs, glyphs.size, result, starts_run)
+  claim result == 0 or not runs_fit(glyphs, glyphs.size, result - 1, starts_run)
+
+  var widest = 0, run = 0
+  spec var run_start = 0
+  for at, glyph in glyphs {
+    invariant is_run(glyphs, run_start, at, starts_run) and run == width_of(glyphs[run_start..at])
+    invariant every start in 0..run_start { not is_run(glyphs, start, at, starts_run) }
+    invariant runs_fit(glyphs, at, widest, starts_run)
+    invariant widest == 0 or not runs_fit(glyphs, at, widest - 1, starts_run)
+
+    if glyph.role.is_blank {
+      run = 0
+      spec run_start = at + 1
+    } else if starts_run(glyph.role) {
+      run = glyph.width
+      spec run_start = at
+    } else {
+      run += glyph.width
     }
+
+    widest = max(widest, run)
   }
 
   widest

@@ -14,6 +14,28 @@ test "a column's minimum is its longest word, up to twelve cells" {
   expect minimum_width(column_of([""]), 80) == 1
 }
 
+test "a space, a tab or a line break ends a word for the minimum, and nothing else does" {
+  for blank in [" ", "\t", "\n", "\r", "\r\n", "\u{2028}", "\u{2029}"] {
+    expect minimum_width(column_of(["one{blank}four"]), 80) == 4
+  }
+
+  for link in ["-", "\u{a0}", "x\u{200b}", " \u{301}"] {
+    expect minimum_width(column_of(["one{link}four"]), 80) == 8
+  }
+}
+
+test "a column of short lines isn't dropped as if they were one word" {
+  expect placed([column_of(["id"]), column_of(["one\ntwo\nsix"])], 12) == [(0, 2), (1, 3)]
+}
+
+test "a word or an escape counts toward the minimum, however far down it is" {
+  row = each(0, 100, 4999)
+  var cells = List.filled(5000, cell_of("a"))
+  cells[row] = cell_of("Kyoto\x1b")
+  expect minimum_width(Column { cells }, 80) == 9
+  expect minimum_width(Column { cells, minimum: 1 }, 80) == 4
+}
+
 test "a long word is cut sooner than fail on a narrow screen" {
   expect placed([column_of(["Donaudampfschifffahrt"])], 10) == [(0, 6)]
 }
