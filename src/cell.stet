@@ -32,6 +32,17 @@ pub spec fn has_every_base(glyphs: [Glyph]) -> Bool {
   }
 }
 
+pub spec fn clusters_fit(glyphs: [Glyph], width: Int) -> Bool {
+  every end in 0..=glyphs.size {
+    every start in 0..end {
+      if not glyphs[start].role.is_blank
+          and every at in start + 1..end { glyphs[at].role.is_attached } {
+        width_of(glyphs[start..end]) <= width
+      }
+    }
+  }
+}
+
 pub type Cell { pub readonly glyphs: List<Glyph> }
   claim has_every_base(@glyphs)
 

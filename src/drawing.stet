@@ -1,11 +1,12 @@
 // Draws a table. Its frame is ASCII, since the box-drawing characters are of ambiguous width.
 import io
 import ./cell { Glyph, space, text_of, width_of }
-import ./layout { Column, Slot, table_width }
+import ./layout { Column, Slot, can_wrap, table_width }
 import ./wrapping { wrap }
 
 // Passes the table to `print` a line at a time. Every column has to have the same number of cells.
 pub fn draw(columns: [Column], slots: [Slot], print: fn([u8]) fails io.Error) {
+  proved require can_wrap(columns, slots)
   claim before print_line(line, _) { width_of(line) == table_width(slots) }
 
   rule = rule_line(slots)
@@ -33,6 +34,7 @@ fn rule_line(slots: [Slot]) -> List<Glyph> {
 }
 
 fn row_lines(columns: [Column], slots: [Slot], row: Size) -> List<List<Glyph>> {
+  proved require can_wrap(columns, slots)
   claim every line in result { width_of(line) == table_width(slots) }
 
   cells = slots.map(slot => wrap(columns[slot.column].cells[row], slot.width))

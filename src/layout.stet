@@ -1,5 +1,5 @@
 // Chooses which columns to show, and how wide each one is.
-import ./cell { Cell, Glyph, Role, width_of }
+import ./cell { Cell, Glyph, Role, clusters_fit, width_of }
 import ./dropping { Need, ScreenWidth, column_frame, kept_columns, room_for, table_frame }
 import ./sharing
 import ./staircase { Staircase }
@@ -38,26 +38,24 @@ spec fn words_fit(glyphs: [Glyph], width: Int) -> Bool {
   }
 }
 
-spec fn clusters_fit(glyphs: [Glyph], width: Int) -> Bool {
-  every end in 0..=glyphs.size {
-    every start in 0..end {
-      if not glyphs[start].role.is_blank
-          and every at in start + 1..end { glyphs[at].role.is_attached } {
-        width_of(glyphs[start..end]) <= width
-      }
-    }
+// Whether the column can be wrapped to `width` at all.
+pub spec fn has_room(column: Column, width: Int) -> Bool {
+  every cell in column.cells { clusters_fit(cell.glyphs, width) }
+}
+
+pub spec fn can_wrap(columns: [Column], slots: [Slot]) -> Bool {
+  every slot in slots {
+    slot.column < columns.size and has_room(columns[slot.column], slot.width)
   }
 }
 
 // The numbers are README.md's, and not the code's constants, so that a slip in those is caught.
 spec fn is_wide_enough(column: Column, screen: ScreenWidth, width: Int) -> Bool {
-  width >= 1
-    and every cell in column.cells { clusters_fit(cell.glyphs, width) }
-    and match column.minimum {
-      some(asked) => width >= asked
-      none => width >= min(12, screen - 4)
-        or every cell in column.cells { words_fit(cell.glyphs, width) }
-    }
+  width >= 1 and has_room(column, width) and match column.minimum {
+    some(asked) => width >= asked
+    none => width >= min(12, screen - 4)
+      or every cell in column.cells { words_fit(cell.glyphs, width) }
+  }
 }
 
 spec fn is_minimum(column: Column, screen: ScreenWidth, width: Int) -> Bool {
@@ -73,6 +71,7 @@ pub fn lay_out(columns: [Column], screen: ScreenWidth) -> List<Slot> {
 
   // It shows just the columns that are kept, and none is narrower than its minimum.
   claim if succeeds { follows_needs(result, needs_of(columns, screen), screen) }
+  claim if succeeds { can_wrap(columns, result) }
 
   // It only fails if no column is kept.
   claim succeeds == kept_columns(needs_of(columns, screen), screen).has(true)
@@ -189,6 +188,8 @@ fn widest_run_in(glyphs: [Glyph], starts_run: fn(Role) -> Bool) -> Size {
 }
 
 fn heights(column: Column, minimum: Size, spare: Size) -> sharing.Heights {
+  proved require has_room(column, minimum)
+
   column.cells.map(cell => {
     useful_extra = min(spare, max(width_of(cell.glyphs) - minimum, 0))
     Staircase.new(useful_extra, extra => max(wrap(cell, minimum + extra).size, 1))

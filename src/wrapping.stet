@@ -1,5 +1,5 @@
 // Breaks a cell into lines.
-import ./cell { Cell, Glyph, has_every_base, width_of }
+import ./cell { Cell, Glyph, clusters_fit, has_every_base, width_of }
 
 pub spec fn without_blanks(glyphs: [Glyph]) -> [Glyph] {
   glyphs.filter(glyph => not glyph.role.is_blank)
@@ -10,8 +10,10 @@ spec fn is_between_clusters(glyphs: [Glyph], at: Int) -> Bool {
 }
 
 // Puts as many words on each line as fit. A word is only cut if it doesn't fit on a line by itself.
-// `width` has to have room for the cell's widest cluster.
 pub fn wrap(cell: Cell, width: Size) -> List<[Glyph]> {
+  proved require clusters_fit(cell.glyphs, width)
+  claim never panics
+  claim terminates
   claim every line in result { width_of(line) <= width }
 
   // Only blanks are left out, and the rest stays in order.
@@ -23,6 +25,9 @@ pub fn wrap(cell: Cell, width: Size) -> List<[Glyph]> {
   glyphs = cell.glyphs[..]
   var lines = List<[Glyph]>(), start = skip_spaces(glyphs, 0)
   while start < glyphs.size {
+    decreases glyphs.size - start
+    invariant lines.size <= start
+    invariant start == glyphs.size or glyphs[start].role is not :space
     invariant lines.flat_map(line => without_blanks(line)) == without_blanks(glyphs[..start])
 
     // A line ends between clusters, and skipping blanks can't lead into one, as no blank is a base.
@@ -42,10 +47,16 @@ fn line_end(glyphs: [Glyph], start: Size, width: Size) -> Size {
   proved require is_between_clusters(glyphs, start)
   claim start <= result and is_between_clusters(glyphs, result)
   claim width_of(glyphs[start..result]) <= width
+  claim if start < glyphs.size and not glyphs[start].role.is_blank and clusters_fit(glyphs, width) {
+    result > start
+  }
 
   var used = 0, cluster_start = start, word_end = start
   for at in start..glyphs.size {
     invariant used == width_of(glyphs[start..at]) and used <= width
+    invariant word_end > start
+      or cluster_start > start
+      or every passed in start + 1..at { glyphs[passed].role.is_attached }
 
     match glyphs[at].role {
       :line_break => return at
@@ -67,6 +78,8 @@ fn line_end(glyphs: [Glyph], start: Size, width: Size) -> Size {
 fn next_line_start(glyphs: [Glyph], end: Size) -> Size {
   require end <= glyphs.size
   claim end <= result <= glyphs.size and every at in end..result { glyphs[at].role.is_blank }
+  claim if end < glyphs.size and glyphs[end].role.is_blank { result > end }
+  claim result == glyphs.size or glyphs[result].role is not :space
 
   at = skip_spaces(glyphs, end)
   if at < glyphs.size and glyphs[at].role is :line_break { skip_spaces(glyphs, at + 1) } else { at }
