@@ -5,6 +5,19 @@ pub spec fn without_blanks(glyphs: [Glyph]) -> [Glyph] {
   glyphs.filter(glyph => not glyph.role.is_blank)
 }
 
+// Whether the lines are unbroken pieces of the first `count` glyphs, with only blanks around them.
+spec fn are_pieces_of(lines: [[Glyph]], glyphs: [Glyph], count: Int) -> Bool {
+  decreases lines.size
+
+  if not 0 <= count <= glyphs.size { return false }
+  last = lines.last() else return every at in 0..count { glyphs[at].role.is_blank }
+  any start in 0..=count - last.size {
+    glyphs[start..start + last.size] == last
+      and every at in start + last.size..count { glyphs[at].role.is_blank }
+      and are_pieces_of(lines[..lines.size - 1], glyphs, start)
+  }
+}
+
 spec fn is_between_clusters(glyphs: [Glyph], at: Int) -> Bool {
   at == glyphs.size or 0 <= at < glyphs.size and not glyphs[at].role.is_attached
 }
@@ -19,7 +32,13 @@ pub fn wrap(cell: Cell, width: Size) -> List<[Glyph]> {
   // Only blanks are left out, and the rest stays in order.
   claim result.flat_map(line => without_blanks(line)) == without_blanks(cell.glyphs)
 
-  // So a mark still follows the same base, and on the same line.
+  // No space is lost from inside a line, and a line never runs on past a line break.
+  claim are_pieces_of(result, cell.glyphs, cell.glyphs.size)
+  claim every line in result {
+    every glyph in line { glyph.role is not :line_break }
+  }
+
+  // A mark still follows the same base, and on the same line.
   claim every line in result { has_every_base(line) }
 
   glyphs = cell.glyphs[..]
@@ -27,6 +46,7 @@ pub fn wrap(cell: Cell, width: Size) -> List<[Glyph]> {
   while start < glyphs.size {
     decreases glyphs.size - start
     invariant lines.size <= start
+    invariant are_pieces_of(lines, glyphs, start)
     invariant start == glyphs.size or glyphs[start].role is not :space
     invariant lines.flat_map(line => without_blanks(line)) == without_blanks(glyphs[..start])
 
@@ -47,6 +67,7 @@ fn line_end(glyphs: [Glyph], start: Size, width: Size) -> Size {
   proved require is_between_clusters(glyphs, start)
   claim start <= result and is_between_clusters(glyphs, result)
   claim width_of(glyphs[start..result]) <= width
+  claim every at in start..result { glyphs[at].role is not :line_break }
   claim if start < glyphs.size and not glyphs[start].role.is_blank and clusters_fit(glyphs, width) {
     result > start
   }
