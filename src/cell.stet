@@ -1,6 +1,6 @@
 // A cell's text, measured and made safe to print, with the places where a line may start.
 import unicode
-import ./ruler { CharWidth, Measure, Ruler, dotted_circle }
+import ./ruler { CharWidth, Measure, Ruler, acts_on_terminal, dotted_circle }
 
 // What a glyph means for wrapping. A cluster is a base and the glyphs that are attached to it.
 pub table Role | is_attached: Bool | is_blank: Bool {
@@ -13,13 +13,31 @@ pub table Role | is_attached: Bool | is_blank: Bool {
 }
 
 // One character as it's printed.
-pub data Glyph { char: Char, width: CharWidth, role: Role }
+pub type Glyph { pub readonly char: Char, pub readonly width: CharWidth, pub readonly role: Role }
+  claim not acts_on_terminal(Int(@char))
+
+  // So leaving out a blank loses nothing that can be seen.
+  claim if @role.is_blank { @char == ' ' }
 
 pub const space = Glyph { char: ' ', width: 1, role: :space }
 
+// A piece of the table's frame.
+pub fn frame(char: Char) -> Glyph {
+  proved require char is '+' | '-' | '|' | ':'
+
+  Glyph { char, width: 1, role: :letter }
+}
+
 pub fn width_of(glyphs: [Glyph]) -> Int { glyphs.sum(glyph => Int(glyph.width)) }
 
+pub spec fn is_harmless(text: [u8]) -> Bool {
+  is_utf8(text) and every code in utf8_chars(text) { not acts_on_terminal(code) }
+}
+
 pub fn text_of(glyphs: [Glyph]) -> Text {
+  claim utf8_chars(result) == glyphs.map(glyph => Int(glyph.char))
+  claim is_harmless(result)
+
   var text = ""
   for glyph in glyphs { text.push_char(glyph.char) }
   text
@@ -118,6 +136,8 @@ fn Builder.add(edit self, char: Char, continues_grapheme: Bool, ruler: Ruler) {
 fn Builder.can_attach(self) -> Bool { @glyphs.last() is some(last) and not last.role.is_blank }
 
 fn Builder.start_cluster(edit self, char: Char, measure: Measure) {
+  proved require not acts_on_terminal(Int(char))
+
   role = role_after(@glyphs.last(), @base, char, measure)
   @glyphs.push(Glyph { char, width: measure.width, role })
   @base = measure
@@ -126,10 +146,24 @@ fn Builder.start_cluster(edit self, char: Char, measure: Measure) {
 // An escape such as \x1b is one cluster, so that it's never split.
 fn Builder.add_escape(edit self, char: Char, measure: Measure) {
   @start_cluster('\\', Measure { ..measure, width: 1, is_wide: false })
-  code = if Int(char) <= 0xff { "x{Int(char).hex(2)}" } else { "u{Int(char).hex(4)}" }
-  for part in code.chars { @glyphs.push(Glyph { char: part, width: 1, role: :joined }) }
+  code = Int(char)
+  @glyphs.push(escape_part(if code <= 0xff { 'x' } else { 'u' }))
+  if code > 0xff {
+    @glyphs.extend([hex_digit(code / 0x1000), hex_digit(code / 0x100 % 0x10)])
+  }
+
+  @glyphs.extend([hex_digit(code / 0x10 % 0x10), hex_digit(code % 0x10)])
   @base = none
 }
+
+fn escape_part(char: Char) -> Glyph {
+  proved require not acts_on_terminal(Int(char))
+
+  Glyph { char, width: 1, role: :joined }
+}
+
+// A proof can't tell which characters `Int.hex` returns.
+fn hex_digit(value: Int) -> Glyph { escape_part(Char("0123456789abcdef"[value])) }
 
 // A mark with no base would combine with the table's padding, or with an escape.
 fn Builder.ensure_base(edit self, ruler: Ruler) {

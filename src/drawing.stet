@@ -1,6 +1,6 @@
 // Draws a table. Its frame is ASCII, since the box-drawing characters are of ambiguous width.
 import io
-import ./cell { Glyph, space, text_of, width_of }
+import ./cell { Glyph, frame, space, text_of, width_of }
 import ./layout { Column, Slot, can_wrap, table_width }
 import ./wrapping { wrap }
 
@@ -63,5 +63,3 @@ fn row_line(cells: [List<[Glyph]>], slots: [Slot], number: Size) -> List<Glyph> 
 
   line
 }
-
-fn frame(char: Char) -> Glyph { Glyph { char, width: 1, role: :letter } }

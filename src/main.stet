@@ -5,7 +5,7 @@ import cli
 import io
 import system
 import unix { Terminal }
-import ./cell { Cell }
+import ./cell { Cell, is_harmless }
 import ./drawing
 import ./dropping { ScreenWidth }
 import ./layout { Column }
@@ -13,6 +13,10 @@ import ./notes
 import ./preferences { Preference }
 import ./rows { Format, Rows }
 import ./ruler { Ambiguous, Ruler }
+
+// No control character reaches standard output, apart from the LF that ends each line.
+claim before Stdout.write(line) { line.last() == '\n' and is_harmless(line[..line.size - 1]) }
+claim never uses Stdout except [Stdout.write, Stdout.flush, cli.read, cli.report]
 
 const default_width = 80
 

@@ -58,6 +58,16 @@ test "each failure has its message and exit code, and prints no table" with scen
   })
 }
 
+test "a refusal doesn't repeat a control character from the command line" with scenarios {
+  with_tool(() => {
+    for option in ["-p \x1b[1m=1", "-m \u{202e}=1", "-w \x1b[1m", "--\x1b[1m", "\x1b[1m"] {
+      outcome = run_command(option, input: people)
+      expect outcome.exit_code == 2 and outcome.stdout == ""
+      expect outcome.stderr.char_list().filter(char => char.is_unsafe_to_print()) == ['\n']
+    }
+  })
+}
+
 fn heading_line(options: Str) -> Text { run_command("people.csv {options}").stdout.lines()[1] }
 
 test "priorities and minimums decide which columns are shown" with scenarios {

@@ -36,14 +36,19 @@ pub data Measure {
   is_wide: Bool = false,  // by its class, whatever the policy for ambiguous characters
 }
 
+// The C0 and C1 controls, DEL, the line and paragraph separators, and the bidirectional embeddings,
+// overrides and isolates.
+pub spec fn acts_on_terminal(code: Int) -> Bool {
+  code < 0x20 or 0x7f <= code <= 0x9f or 0x2028 <= code <= 0x202e or 0x2066 <= code <= 0x2069
+}
+
+// Controls are told by their codes, so that keeping them out doesn't rest on Python.
 fn kind_of(char: Char, properties: Properties) -> Kind {
   if char is ' ' | '\t' { return :space }
-  if char is '\n' | '\r' { return :line_break }
+  if char is '\n' | '\r' | '\u{2028}' | '\u{2029}' { return :line_break }
+  if Int(char) is 0..=0x1f | 0x7f..=0x9f | 0x202a..=0x202e | 0x2066..=0x2069 { return :control }
   match properties.category {
     :mn | :mc | :me => :mark
-    :zl | :zp => :line_break
-    :cc => :control
-    :cf if properties.direction is :control => :control
     :cf if not is_drawn_format(char) => :invisible
     :pd if char != '\u{2011}' => :dash  // That one is the non-breaking hyphen.
     :ps | :pi => :opening
@@ -110,6 +115,9 @@ pub const dotted_circle: Char = '\u{25cc}'
 
 // Measures the characters that it was made for.
 pub type Ruler { pub readonly ambiguous: Ambiguous, measures: Map<Char, Measure> }
+  claim every char, measured in @measures {
+    if acts_on_terminal(Int(char)) { measured.kind is :space | :line_break | :control }
+  }
 
 // Looks the characters up in one call to Python, since a call for each would be slow.
 pub fn Ruler.new(chars: Set<Char>, ambiguous: Ambiguous) -> Ruler {

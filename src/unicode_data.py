@@ -12,10 +12,7 @@ WIDTH_CLASSES = {
     "F": WidthClass.fullwidth,
 }
 
-DIRECTIONS = {
-    **dict.fromkeys(["R", "AL"], Direction.right_to_left),
-    **dict.fromkeys(["LRE", "RLE", "LRO", "RLO", "PDF", "LRI", "RLI", "FSI", "PDI"], Direction.control),
-}
+DIRECTIONS = dict.fromkeys(["R", "AL"], Direction.right_to_left)
 
 
 def describe(chars: list[str]) -> list[Properties]:

@@ -37,8 +37,8 @@ pub type Category =
 // The East Asian Width classes.
 pub type WidthClass = narrow | halfwidth | neutral | ambiguous | wide | fullwidth
 
-// What matters here of the bidirectional classes. A `control` reorders the text that follows it.
-pub type Direction = right_to_left | control | other
+// What matters here of the bidirectional classes.
+pub type Direction = right_to_left | other
 
 pub data Properties { category: Category, width_class: WidthClass, direction: Direction }
 
