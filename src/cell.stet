@@ -1,5 +1,6 @@
 // A cell's text, measured and made safe to print, with the places where a line may start.
 import unicode
+import ./appearance { Shape, appearance, ends_in_base, ends_in_word, escape, shapes_for }
 import ./ruler { CharWidth, Measure, Ruler, acts_on_terminal, dotted_circle }
 
 // What a glyph means for wrapping. A cluster is a base and the glyphs that are attached to it.
@@ -61,17 +62,40 @@ pub spec fn clusters_fit(glyphs: [Glyph], width: Int) -> Bool {
   }
 }
 
+pub spec fn shapes_of(glyphs: [Glyph]) -> [Shape] { glyphs.map(glyph => shape_of(glyph)) }
+
+spec fn shape_of(glyph: Glyph) -> Shape {
+  match glyph.role {
+    :line_break => :line_break
+    :mark => :mark(Int(glyph.char), glyph.width)
+    else => :plain(Int(glyph.char), glyph.width)
+  }
+}
+
 pub type Cell { pub readonly glyphs: List<Glyph> }
   claim has_every_base(@glyphs)
 
 pub fn Cell.new(text: Str, ruler: Ruler) -> Cell {
-  var builder = Builder {}
-  for grapheme in unicode.graphemes(text) {
-    var continues_grapheme = false
-    for char in grapheme.chars {
-      builder.add(char, continues_grapheme, ruler)
-      continues_grapheme = true
+  claim shapes_of(result.glyphs) == appearance(text.chars.remaining(), ruler)
+
+  // The characters come from the text itself, since nothing proves that its graphemes add up to it.
+  var builder = Builder {}, graphemes = unicode.graphemes(text), bytes_left = 0
+  spec var done: List<Char> = []
+  for char in text.chars {
+    invariant done + _rest.chars.remaining() == text.chars.remaining()
+    invariant shapes_of(builder.glyphs) == appearance(done, ruler)
+    invariant (builder.base is not none) == ends_in_base(done, ruler)
+    invariant builder.can_attach() == ends_in_word(done, ruler)
+    invariant builder.follows_cr == (done.last() == '\r')
+
+    continues_grapheme = bytes_left > 0
+    if not continues_grapheme {
+      bytes_left = graphemes.next()?.size else panic("every character is in a grapheme")
     }
+
+    bytes_left -= char.utf8_size()
+    builder.add(char, continues_grapheme, ruler)
+    spec done = done + [char]
   }
 
   Cell { glyphs: builder.glyphs }
@@ -95,12 +119,25 @@ fn role_after(previous: Glyph?, base: Measure?, char: Char, next: Measure) -> Ro
 type Builder {
   glyphs: List<Glyph> = [],
   base: Measure? = none,  // of the character that a mark would combine with, if there is one
+  follows_cr: Bool = false,
 }
   claim has_every_base(@glyphs)
+  claim @base is none or @glyphs.last() is some(last) and last.role is not :line_break
 
 fn Builder.add(edit self, char: Char, continues_grapheme: Bool, ruler: Ruler) {
+  proved require not (@follows_cr and @can_attach())
   claim if ruler.measure(char).kind is :mark {
     @glyphs.last() == Glyph { char, width: ruler.measure(char).width, role: :mark }
+  }
+
+  claim shapes_of(@glyphs)
+    == shapes_of(old @glyphs) + shapes_for(char, ruler, old @base is not none, old @follows_cr)
+  claim @follows_cr == (char == '\r')
+  claim @can_attach() == (ruler.kind(char) is not :space | :line_break)
+  claim (@base is not none) == match ruler.kind(char) {
+    :line_break | :control => false
+    :invisible => (old self).can_attach() and old @base is not none
+    else => true
   }
 
   measure = ruler.measure(char)
@@ -111,8 +148,7 @@ fn Builder.add(edit self, char: Char, continues_grapheme: Bool, ruler: Ruler) {
       @base = measure
     }
     :line_break => {
-      // CR LF is one grapheme, and so one break.
-      if not continues_grapheme { @glyphs.push(Glyph { ..space, role: :line_break }) }
+      if not (@follows_cr and char == '\n') { @glyphs.push(Glyph { ..space, role: :line_break }) }
       @base = none
     }
     :control => @add_escape(char, measure)
@@ -131,6 +167,8 @@ fn Builder.add(edit self, char: Char, continues_grapheme: Bool, ruler: Ruler) {
     }
     :ordinary | :opening | :closing | :dash => @start_cluster(char, measure)
   }
+
+  @follows_cr = char == '\r'
 }
 
 fn Builder.can_attach(self) -> Bool { @glyphs.last() is some(last) and not last.role.is_blank }
@@ -145,6 +183,8 @@ fn Builder.start_cluster(edit self, char: Char, measure: Measure) {
 
 // An escape such as \x1b is one cluster, so that it's never split.
 fn Builder.add_escape(edit self, char: Char, measure: Measure) {
+  claim shapes_of(@glyphs) == shapes_of(old @glyphs) + escape(Int(char))
+
   @start_cluster('\\', Measure { ..measure, width: 1, is_wide: false })
   code = Int(char)
   @glyphs.push(escape_part(if code <= 0xff { 'x' } else { 'u' }))
@@ -168,8 +208,9 @@ fn hex_digit(value: Int) -> Glyph { escape_part(Char("0123456789abcdef"[value]))
 // A mark with no base would combine with the table's padding, or with an escape.
 fn Builder.ensure_base(edit self, ruler: Ruler) {
   claim @can_attach()
+  claim if old @base is not none { shapes_of(@glyphs) == shapes_of(old @glyphs) }
 
-  if @glyphs.is_empty() or @base is none {
+  if @base is none {
     @start_cluster(dotted_circle, ruler.measure(dotted_circle))
   } else if not @can_attach() {
     // The mark is on a space, which wrapping now has to keep.

@@ -40,6 +40,14 @@ test "whatever a reader sees as one character is one cluster" {
   expect outline(text) == "/{text}"
 }
 
+test "a cluster ends where the next character that a reader sees begins" {
+  expect outline("🇯🇵🇫🇷ｶﾞｷﾞa") == "/🇯🇵·🇫🇷·ｶﾞ·ｷﾞ·a"
+}
+
+test "CR LF is the only pair of line breaks that counts as one" {
+  expect outline("a\n\rb\r\r\nc\r\u{2028}d") == "/a$$/b$$/c$$/d"
+}
+
 test "a control character is shown as an escape" {
   expect outline("a\x1b[0") == `/a·\x1b·[·0`
   expect outline("\0\u{9b}\u{202e}") == `/\x00·\x9b·\u202e`

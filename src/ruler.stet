@@ -116,7 +116,12 @@ pub const dotted_circle: Char = '\u{25cc}'
 // Measures the characters that it was made for.
 pub type Ruler { pub readonly ambiguous: Ambiguous, measures: Map<Char, Measure> }
   claim every char, measured in @measures {
-    if acts_on_terminal(Int(char)) { measured.kind is :space | :line_break | :control }
+    match char {
+      ' ' | '\t' => measured.kind is :space
+      '\n' | '\r' | '\u{2028}' | '\u{2029}' => measured.kind is :line_break
+      _ if acts_on_terminal(Int(char)) => measured.kind is :control
+      else => measured.kind is not :space | :line_break | :control
+    }
   }
 
 // Looks the characters up in one call to Python, since a call for each would be slow.
@@ -131,3 +136,7 @@ pub fn Ruler.new(chars: Set<Char>, ambiguous: Ambiguous) -> Ruler {
 pub fn Ruler.measure(self, char: Char) -> Measure {
   @measures.get(char) else panic("a ruler is made for all the text that it measures")
 }
+
+// These two are for claims, which need an answer even where `measure` would panic.
+pub spec fn Ruler.kind(self, char: Char) -> Kind { @measures.get(char)?.kind else :ordinary }
+pub spec fn Ruler.width(self, char: Char) -> Int { @measures.get(char)?.width else 0 }
