@@ -29,7 +29,14 @@ pub fn frame(char: Char) -> Glyph {
   Glyph { char, width: 1, role: :letter }
 }
 
-pub fn width_of(glyphs: [Glyph]) -> Int { glyphs.sum(glyph => Int(glyph.width)) }
+pub spec fn total_width(glyphs: [Glyph]) -> Int { glyphs.sum(glyph => Int(glyph.width)) }
+
+pub fn width_of(glyphs: [Glyph]) -> Int {
+  // The claims on widths call this too, so they'd miss a slip in it.
+  claim result == total_width(glyphs)
+
+  glyphs.sum(glyph => Int(glyph.width))
+}
 
 pub spec fn is_harmless(text: [u8]) -> Bool {
   is_utf8(text) and every code in utf8_chars(text) { not acts_on_terminal(code) }

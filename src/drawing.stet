@@ -1,6 +1,6 @@
 // Draws a table. Its frame is ASCII, since the box-drawing characters are of ambiguous width.
 import io
-import ./cell { Glyph, frame, space, text_of, width_of }
+import ./cell { Glyph, frame, space, text_of, total_width, width_of }
 import ./layout { Column, Slot, can_wrap, table_width }
 import ./wrapping { wrap }
 
@@ -9,17 +9,41 @@ pub fn draw(columns: [Column], slots: [Slot], print: fn([u8]) fails io.Error) {
   proved require can_wrap(columns, slots)
   claim before print_line(line, _) { width_of(line) == table_width(slots) }
 
-  rule = rule_line(slots)
-  print_line(rule, print)
+  // Every row is printed once, in order, and any other line is a rule.
+  claim before print_row(lines, _) { lines == row_lines(columns, slots, print_row.calls.size) }
+  claim if succeeds {
+    print_row.calls.size == columns[0].cells.size and print_row never failed
+  }
+
+  claim never uses print_line except [print_row, print_rule]
+
+  print_rule(slots, print)
   row_count = columns[0].cells.size
   for row in 0..row_count {
-    for line in row_lines(columns, slots, row) { print_line(line, print) }
-    if row == 0 or row == row_count - 1 { print_line(rule, print) }
+    print_row(row_lines(columns, slots, row), print)
+    if row == 0 or row == row_count - 1 { print_rule(slots, print) }
   }
 }
 
-// All printing goes through here, where the claim above can see it.
-pub fn print_line(line: [Glyph], print: fn([u8]) fails io.Error) { print(text_of(line) + "\n") }
+pub fn print_rule(slots: [Slot], print: fn([u8]) fails io.Error) {
+  print_line(rule_line(slots), print)
+}
+
+pub fn print_row(lines: [List<Glyph>], print: fn([u8]) fails io.Error) {
+  claim before print_line(line, _) { line == lines[print_line.calls.size] }
+  claim if succeeds {
+    print_line.calls.size == lines.size and print_line never failed
+  }
+
+  for line in lines { print_line(line, print) }
+}
+
+// All printing goes through here, where the claims above can see it.
+pub fn print_line(line: [Glyph], print: fn([u8]) fails io.Error) {
+  claim before text_of(glyphs) { glyphs == line }
+
+  print(text_of(line) + "\n")
+}
 
 fn rule_line(slots: [Slot]) -> List<Glyph> {
   claim width_of(result) == table_width(slots)
@@ -33,13 +57,47 @@ fn rule_line(slots: [Slot]) -> List<Glyph> {
   line
 }
 
-fn row_lines(columns: [Column], slots: [Slot], row: Size) -> List<List<Glyph>> {
+pub fn row_lines(columns: [Column], slots: [Slot], row: Size) -> List<List<Glyph>> {
   proved require can_wrap(columns, slots)
   claim every line in result { width_of(line) == table_width(slots) }
+  claim shows_row(result, wrapped_cells(columns, slots, row), slots)
 
-  cells = slots.map(slot => wrap(columns[slot.column].cells[row], slot.width))
+  cells = wrapped_cells(columns, slots, row)
   height = max(cells.map(lines => lines.size).max() else 0, 1)
   List.filled_by(height, number => row_line(cells, slots, number))
+}
+
+pub fn wrapped_cells(columns: [Column], slots: [Slot], row: Size) -> List<List<[Glyph]>> {
+  proved require can_wrap(columns, slots)
+  claim result.size == slots.size
+  claim every at, slot in slots {
+    result[at] == wrap(columns[slot.column].cells[row], slot.width)
+  }
+
+  slots.map(slot => wrap(columns[slot.column].cells[row], slot.width))
+}
+
+// A row is just as tall as its tallest cell, or one line if they're all empty.
+pub spec fn shows_row(lines: [List<Glyph>], cells: [List<[Glyph]>], slots: [Slot]) -> Bool {
+  every cell in cells { cell.size <= lines.size }
+    and (lines.size == 1 or lines.size > 1 and any cell in cells { cell.size == lines.size })
+    and every number, line in lines { line == line_of(cells, slots, number, slots.size) }
+}
+
+// A row's line has that line of each cell, from left to right, and nothing else but the frame.
+// This returns it as far as the end of the first `count` columns.
+spec fn line_of(cells: [List<[Glyph]>], slots: [Slot], number: Int, count: Int) -> [Glyph] {
+  border = frame(if number == 0 { '|' } else { ':' })
+  if not 0 < count <= min(slots.size, cells.size) { return [border] }
+  text = cells[count - 1].get(number) else []
+  line_of(cells, slots, number, count - 1) + padded(text, slots[count - 1].width) + [border]
+}
+
+spec fn padded(text: [Glyph], width: Int) -> [Glyph] {
+  // So the borders are in the same places on every line.
+  claim if total_width(text) <= width { total_width(result) == width + 2 }
+
+  [space] + text + range_list(0, width - total_width(text) + 1).map(_ => space)
 }
 
 // A row's later lines have : for |, which tells the rows apart without a rule between them.
@@ -50,10 +108,13 @@ fn row_line(cells: [List<[Glyph]>], slots: [Slot], number: Size) -> List<Glyph> 
   }
 
   claim width_of(result) == table_width(slots)
+  claim result == line_of(cells, slots, number, slots.size)
 
   border = frame(if number == 0 { '|' } else { ':' })
   var line: List<Glyph> = [border]
   for at, slot in slots {
+    invariant line == line_of(cells, slots, number, at)
+
     text = cells[at].get(number) else []
     line.push(space)
     line.extend(text)

@@ -5,7 +5,7 @@ import cli
 import io
 import system
 import unix { Terminal }
-import ./cell { Cell, is_harmless }
+import ./cell { Cell, is_harmless, text_of }
 import ./drawing
 import ./dropping { ScreenWidth }
 import ./layout { Column }
@@ -70,6 +70,11 @@ fn columns_of(texts: Rows, ruler: Ruler, options: Options) -> List<Column> {
 }
 
 fn run(options: Options) {
+  // What's written is each line that's drawn, and nothing else.
+  claim before Stdout.write(bytes) { last text_of returned text and bytes == text.bytes + ['\n'] }
+  claim before Stdout.write(_) { Stdout.write.calls.size == drawing.print_line.calls.size }
+  claim if succeeds { Stdout.write.calls.size == drawing.print_line.calls.size }
+
   screen = options.width else terminal_width() else default_width
   texts = rows.parse(io.reader_or_stdin(options.file?.path()).read_all(), options.format)
   ruler = Ruler.new(chars_in(texts), options.ambiguous)
