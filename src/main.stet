@@ -5,7 +5,8 @@ import cli
 import io
 import system
 import unix { Terminal }
-import ./cell { Cell, is_harmless, text_of }
+import ./appearance { appearance }
+import ./cell { Cell, is_harmless, shapes_of, text_of }
 import ./drawing
 import ./dropping { ScreenWidth }
 import ./layout { Column }
@@ -59,7 +60,19 @@ fn chars_in(table_rows: Rows) -> Set<Char> {
   chars
 }
 
+// Whether each cell has the text from its own row and column of the input.
+spec fn hold_texts(columns: [Column], texts: Rows, ruler: Ruler) -> Bool {
+  every column in columns { column.cells.size == texts.size } and every row, cells in texts {
+    cells.size == columns.size and every at, text in cells {
+      shapes_of(columns[at].cells[row].glyphs) == appearance(text.chars.remaining(), ruler)
+    }
+  }
+}
+
 fn columns_of(texts: Rows, ruler: Ruler, options: Options) -> List<Column> {
+  proved require every row in texts { row.size == texts[0].size }
+  claim if succeeds { hold_texts(result, texts, ruler) }
+
   priorities = preferences.for_columns(options.priorities, texts[0])
   minimums = preferences.for_columns(options.minimums, texts[0])
   List.filled_by(texts[0].size, at => Column {
@@ -70,6 +83,20 @@ fn columns_of(texts: Rows, ruler: Ruler, options: Options) -> List<Column> {
 }
 
 fn run(options: Options) {
+  // One table is drawn. It has the rows that were read, laid out for the width that was asked for.
+  claim if succeeds { drawing.draw.calls.size == 1 and drawing.draw returned _ }
+  claim before drawing.draw(columns, slots, _) {
+    any layout.lay_out(laid_out, _) returned chosen { laid_out == columns and chosen == slots }
+  }
+
+  claim before layout.lay_out(columns, screen) {
+    (options.width is none or options.width == screen)
+      and last rows.parse returned texts
+      and last Ruler.new returned ruler
+      and ruler.ambiguous == options.ambiguous
+      and hold_texts(columns, texts, ruler)
+  }
+
   // What's written is each line that's drawn, and nothing else.
   claim before Stdout.write(bytes) { last text_of returned text and bytes == text.bytes + ['\n'] }
   claim before Stdout.write(_) { Stdout.write.calls.size == drawing.print_line.calls.size }

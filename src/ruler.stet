@@ -100,6 +100,23 @@ fn measure(char: Char, properties: Properties, ambiguous: Ambiguous) -> Measure 
     result.width == if properties.width_class is :wide | :fullwidth { 2 } else { 1 }
   }
 
+  claim if properties.width_class is :ambiguous and result.width > 0 {
+    result.width == if ambiguous is :wide { 2 } else { 1 }
+  }
+
+  // An accent takes no room, and nothing else is free but format characters and parts of Korean.
+  claim if properties.category is :mn | :me { result.width == 0 }
+  claim if result.width == 0 {
+    properties.category is :mn | :me | :cf or Int(char) is 0x1160..=0x11ff | 0xd7b0..=0xd7ff
+  }
+
+  claim if char != ' ' and not acts_on_terminal(Int(char)) {
+    (result.kind is :mark) == (properties.category is :mn | :mc | :me)
+  }
+
+  // A width that depends on the policy is always in doubt.
+  claim if properties.width_class is :ambiguous and result.width > 0 { result.doubt is not none }
+
   kind = kind_of(char, properties)
   takes_no_room = properties.category is :mn | :me or kind is :invisible or is_trailing_jamo(char)
   Measure {
