@@ -1,5 +1,5 @@
 // Tells the user what the table leaves out, and where a terminal may not line it up.
-import ./cell { text_of }
+import ./cell { is_harmless, text_of }
 import ./layout { Column, Slot }
 import ./rows { Rows }
 import ./ruler { Ambiguous, Doubt, Ruler }
@@ -8,13 +8,19 @@ import ./unicode_data { UnicodeData }
 const max_examples = 5
 
 pub fn dropped_columns(columns: [Column], slots: [Slot]) -> List<Text> {
+  not_shown(columns.size, slots).map(at => "dropped {label(columns, at)} to fit the screen")
+}
+
+fn not_shown(column_count: Size, slots: [Slot]) -> List<Size> {
+  claim result == range_list(0, column_count).filter(at => not slots.any(slot => slot.column == at))
+
   shown = Set.of(slots.map(slot => Int(slot.column)))
-  var notes = List<Text>()
-  for at in 0..columns.size {
-    if not shown.has(at) { notes.push("dropped {label(columns, at)} to fit the screen") }
+  var dropped = List<Size>()
+  for at in 0..column_count {
+    if not shown.has(at) { dropped.push(at) }
   }
 
-  notes
+  dropped
 }
 
 // The characters that share a doubt, and where the first of them is.
@@ -22,21 +28,70 @@ data Sighting { row: Size, column: Size, chars: Set<Char> = Set() }
 
 // Returns a note for each kind of doubt about the columns that are shown.
 pub fn doubts(texts: Rows, columns: [Column], slots: [Slot], ruler: Ruler) -> List<Text> {
-  var sightings = Map<Doubt, Sighting>()
-  for row, cells in texts {
-    for slot in slots {
-      for char in cells[slot.column].chars {
-        doubt = ruler.measure(char).doubt else continue
-        _ = sightings.get_or_insert(doubt, Sighting { row, column: slot.column }).chars.add(char)
-      }
-    }
-  }
-
-  sightings.map((doubt, sighting) => {
+  sightings_in(texts, slots, ruler).map((doubt, sighting) => {
     row = if sighting.row == 0 { "the heading" } else { "row {sighting.row}" }
     place = "first in {row} of {label(columns, sighting.column)}"
     "{explanation(doubt, ruler.ambiguous)}: {examples(sighting.chars)}, {place}"
   })
+}
+
+spec fn text_raises(text: [Char], doubt: Doubt, ruler: Ruler) -> Bool {
+  any char in text { ruler.doubt(char) == doubt }
+}
+
+spec fn row_raises(cells: [Text], slots: [Slot], doubt: Doubt, ruler: Ruler) -> Bool {
+  any slot in slots {
+    cells.get(slot.column) is some(text) and text_raises(text.chars.remaining(), doubt, ruler)
+  }
+}
+
+fn sightings_in(texts: Rows, slots: [Slot], ruler: Ruler) -> Map<Doubt, Sighting> {
+  claim every kind: Doubt {
+    result.has(kind) == any cells in texts { row_raises(cells, slots, kind, ruler) }
+  }
+
+  var sightings = Map<Doubt, Sighting>()
+  for row, cells in texts {
+    invariant every kind: Doubt {
+      sightings.has(kind) == any above in texts[..row] { row_raises(above, slots, kind, ruler) }
+    }
+
+    spec before = sightings
+    for at, slot in slots {
+      invariant every kind: Doubt {
+        sightings.has(kind) == (before.has(kind) or row_raises(cells, slots[..at], kind, ruler))
+      }
+
+      add_sightings(edit sightings, cells[slot.column], row, slot.column, ruler)
+    }
+  }
+
+  sightings
+}
+
+fn add_sightings(
+  edit sightings: Map<Doubt, Sighting>,
+  text: Str,
+  row: Size,
+  column: Size,
+  ruler: Ruler,
+) {
+  claim every kind: Doubt {
+    sightings.has(kind)
+      == ((old sightings).has(kind) or text_raises(text.chars.remaining(), kind, ruler))
+  }
+
+  spec var done: List<Char> = []
+  for char in text.chars {
+    invariant done + _rest.chars.remaining() == text.chars.remaining()
+    invariant every kind: Doubt {
+      sightings.has(kind) == ((old sightings).has(kind) or text_raises(done, kind, ruler))
+    }
+
+    spec done = done + [char]
+    doubt = ruler.measure(char).doubt else continue
+    _ = sightings.get_or_insert(doubt, Sighting { row, column }).chars.add(char)
+  }
 }
 
 fn explanation(doubt: Doubt, ambiguous: Ambiguous) -> Text {
@@ -62,5 +117,19 @@ fn examples(chars: Set<Char>) -> Text {
 
 // The heading comes from its cell, where it has been made safe to print.
 fn label(columns: [Column], at: Size) -> Text {
-  "column {at + 1} \"{text_of(columns[at].cells[0].glyphs)}\""
+  claim is_harmless(result)
+
+  start = "column {at + 1} \""
+  heading = text_of(columns[at].cells[0].glyphs)
+  proof printable_ascii_is_harmless(start)
+  proof utf8_chars_join(start, heading)
+  proof utf8_chars_join(start.bytes + heading.bytes, "\"")
+  "{start}{heading}\""
+}
+
+proof fn printable_ascii_is_harmless(text: [u8]) {
+  require every byte in text { ' ' <= byte <= '~' }
+  claim is_harmless(text)
+
+  if text.size > 0 { printable_ascii_is_harmless(text[1..]) }
 }

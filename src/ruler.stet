@@ -154,6 +154,7 @@ pub fn Ruler.measure(self, char: Char) -> Measure {
   @measures.get(char) else panic("a ruler is made for all the text that it measures")
 }
 
-// These two are for claims, which need an answer even where `measure` would panic.
+// These are for claims, which need an answer even where `measure` would panic.
 pub spec fn Ruler.kind(self, char: Char) -> Kind { @measures.get(char)?.kind else :ordinary }
 pub spec fn Ruler.width(self, char: Char) -> Int { @measures.get(char)?.width else 0 }
+pub spec fn Ruler.doubt(self, char: Char) -> Doubt? { @measures.get(char)?.doubt }
