@@ -54,3 +54,8 @@ test "characters that terminals disagree about are in doubt" {
   expect measured('\u{5d0}') == Measure { kind: :ordinary, width: 1, doubt: :right_to_left }
   expect measured('\u{378}').doubt == :unassigned
 }
+
+test "Arabic, Syriac and Thaana letters are right-to-left, as Hebrew and N'Ko ones are" {
+  char: Char = each('\u{627}', '\u{710}', '\u{780}', '\u{5d0}', '\u{7ca}')
+  expect measured(char) == Measure { kind: :ordinary, width: 1, doubt: :right_to_left }
+}

@@ -12,13 +12,24 @@ import unicodedata
 DRAWN_FORMATS = "\u00ad\u0600\u0601\u0602\u0603\u0604\u0605\u06dd\u070f\u0890\u0891\u08e2\U000110bd\U000110cd"
 BIDI_CONTROLS = "\u202a\u202b\u202c\u202d\u202e\u2066\u2067\u2068\u2069"
 BLANKS = " \t\r\n\u2028\u2029"
+EMOJI_PARTS = ("REGIONAL INDICATOR SYMBOL", "EMOJI MODIFIER")
+NOTED_CATEGORIES = {
+    "Mc": "spacing marks",
+    "Cf": "format characters",
+    "Co": "private-use characters were counted as {policy}",
+    "Cn": f"characters that aren't in Unicode {unicodedata.unidata_version}",
+}
+
+
+def is_trailing_jamo(char):
+    return "\u1160" <= char <= "\u11ff" or "\ud7b0" <= char <= "\ud7ff"
 
 
 @functools.cache
 def char_width(char, policy):
     if unicodedata.category(char) in ("Mn", "Me", "Cf") and char not in DRAWN_FORMATS:
         return 0
-    if "\u1160" <= char <= "\u11ff" or "\ud7b0" <= char <= "\ud7ff":
+    if is_trailing_jamo(char):
         return 0
     return {"W": 2, "F": 2, "A": 2 if policy == "wide" else 1}.get(unicodedata.east_asian_width(char), 1)
 
@@ -36,6 +47,47 @@ def escaped(char):
 def without_blanks(text):
     """Also leaves out the dotted circle, which the program adds as a base."""
     return "".join(char for char in text if char not in BLANKS + "◌")
+
+
+def doubt(char, policy):
+    """Returns the words that the character's note has to start with, if it has to have one."""
+    category = unicodedata.category(char)
+    if char in BLANKS:
+        return None
+    if escaped(char) != char:
+        return "control characters"
+    if char in "\ufe0e\ufe0f\u20e3" or unicodedata.name(char, "").startswith(EMOJI_PARTS):
+        return "emoji sequences"
+    if is_trailing_jamo(char):
+        return "Korean vowels"
+    if category in ("Mn", "Me"):
+        return None
+    if category in NOTED_CATEGORIES:
+        return NOTED_CATEGORIES[category].format(policy=policy)
+    if unicodedata.bidirectional(char) in ("R", "AL"):
+        return "right-to-left text"
+    if unicodedata.east_asian_width(char) == "A":
+        return f"characters of ambiguous width were counted as {policy}"
+    return None
+
+
+def check_doubts(notes, rows, shown, policy):
+    """A note counts its characters, so this fails if even one is left out."""
+    places, codes = {}, {}
+    for number, row in enumerate(rows):
+        for at in shown:
+            place = f"{f'row {number}' if number else 'the heading'} of column {at + 1}"
+            for char in dict.fromkeys(row[at]):
+                if words := doubt(char, policy):
+                    places.setdefault(words, place)
+                    codes.setdefault(words, []).append(ord(char))
+
+    for note, (words, place) in zip(notes, places.items(), strict=True):
+        distinct = list(dict.fromkeys(codes[words]))
+        examples = " ".join(f"U+{code:04X}" for code in distinct[:5])
+        more = f" and {len(distinct) - 5} more" if len(distinct) > 5 else ""
+        details = f': {examples}{more}, first in {place} "'
+        assert note.startswith(f"lineup: {words}") and details in note, ascii((note, words, details))
 
 
 def printed_lines(rows, width, policy):
@@ -56,6 +108,9 @@ def check_table(rows, width, policy):
     """Reads the cells back from the table. No cell may have | or : in it."""
     lines, notes = printed_lines(rows, width, policy)
     shown = [at for at in range(len(rows[0])) if f"dropped column {at + 1} " not in notes]
+    dropped_count = len(rows[0]) - len(shown)
+    check_doubts(notes.splitlines()[dropped_count:], rows, shown, policy)
+
     printed_rows = []
     for line in lines:
         if line.startswith("|"):
