@@ -31,6 +31,10 @@ fn shortest(columns: [Heights], guess: [Size], spare: Size, effort: Size) -> Lis
   proved require guess.size == columns.size and guess.sum() <= spare
   claim result.size == columns.size and result.sum() <= spare
 
+  // However soon it stops, the table is no taller than the guess made it.
+  claim height(columns, rows_that_can_shrink(columns), result)
+    <= height(columns, rows_that_can_shrink(columns), guess)
+
   rows = rows_that_can_shrink(columns)
   var best = copy guess, best_height = height(columns, rows, guess), effort_left: Int = effort
   var regions: List<Region> = [
@@ -113,6 +117,16 @@ fn widened(start: [Size], costs: [Staircase], spare: Size) -> List<Size> {
 
 fn best_offer(extras: [Size], costs: [Staircase], unused: Size) -> Offer? {
   claim if result is some(offer) { offer.added <= unused }
+
+  // No step that there's room for gains more for each cell. The prover can't follow these floats.
+  tested claim every column, extra in extras {
+    every step in costs[column].steps {
+      if extra < step.extra <= extra + unused {
+        gain = costs[column].step_at(extra).value - step.value
+        result is some(offer) and offer.gain_per_cell >= F64(gain) / F64(step.extra - extra)
+      }
+    }
+  }
 
   var best: Offer? = none
   for column, extra in extras {

@@ -49,3 +49,35 @@ test "a search that's cut short is no worse than none" (
 ) {
   expect height_after_sharing(rows, spare, effort) <= height_after_sharing(rows, spare, 0)
 }
+
+test "with no search, the width goes where it saves the most lines" {
+  expect share([column_of([2], 1), column_of([40], 1)], 1, effort: 0) == [0, 1]
+  expect share([column_of([40], 3), column_of([4], 3)], 3, effort: 0) == [3, 0]
+  expect share([column_of([10], 18), column_of([30], 18)], 18, effort: 0) == [4, 14]
+}
+
+test "with no search, no cell wraps if there's room for them all" (rows: List<[Length; 4]>) {
+  spare = List.filled_by(4, at => rows.map(row => row[at] - 1).max() else 0).sum()
+  expect height_after_sharing(rows, spare, 0) == rows.size
+}
+
+test "no width is left unused that would save a cell a line" (rows: List<[Length; 4]>, spare: u8) {
+  columns = List.filled_by(4, at => column_of(rows.map(row => Int(row[at])), spare))
+  widths = share(columns, spare, each(0, 1000)).map(extra => extra + 1)
+  unused = Int(spare) + 4 - widths.sum()
+  for row in rows {
+    for at, length in row {
+      expect Int(length).ceil_div(widths[at] + unused) == Int(length).ceil_div(widths[at])
+    }
+  }
+}
+
+// Each cell fills its row's lines exactly at these widths, so any other share makes every row
+// taller.
+test "a table with too many columns to search is still as short as can be" {
+  widths = List.filled_by(40, at => 2 + at * 7 % 11)
+  line_counts = [1, 3, 2, 1, 2]
+  spare = widths.sum() - widths.size
+  columns = widths.map(width => column_of(line_counts.map(count => count * width), spare))
+  expect share(columns, spare, each(0, 100_000)).map(extra => extra + 1) == widths
+}
