@@ -13,9 +13,9 @@ pub fn share(columns: [Heights], spare: Size, effort: Size = default_effort) -> 
   claim result.size == columns.size and result.sum() <= spare
 
   // Squaring favors the tall cells, which are the ones that decide a row's height.
-  costs = columns.map(cells => Staircase.sum_of_squares(cells))
+  costs = columns.map(cells => Staircase.sum_of_powers(cells, 2))
   guess = widened(List.filled(columns.size, 0), costs, spare)
-  best = shortest(columns, guess, spare, effort)
+  best = shortest(columns, rows_that_can_shrink(columns), guess, spare, effort)
 
   // Width that saves a column no line is given to one where it does, even if the row is no shorter.
   trimmed = List.filled_by(best.size, column => costs[column].step_at(best[column]).extra)
@@ -27,15 +27,19 @@ data Region { low: List<Size>, high: List<Size> } where low.size == high.size
 
 // Searches by branch and bound. No table in a region is shorter than the one at its `high` corner,
 // since a wider column never needs more lines.
-fn shortest(columns: [Heights], guess: [Size], spare: Size, effort: Size) -> List<Size> {
+fn shortest(
+  columns: [Heights],
+  rows: [Size],
+  guess: [Size],
+  spare: Size,
+  effort: Size,
+) -> List<Size> {
   proved require guess.size == columns.size and guess.sum() <= spare
   claim result.size == columns.size and result.sum() <= spare
 
   // However soon it stops, the table is no taller than the guess made it.
-  claim height(columns, rows_that_can_shrink(columns), result)
-    <= height(columns, rows_that_can_shrink(columns), guess)
+  claim height(columns, rows, result) <= height(columns, rows, guess)
 
-  rows = rows_that_can_shrink(columns)
   var best = copy guess, best_height = height(columns, rows, guess), effort_left: Int = effort
   var regions: List<Region> = [
     Region { low: List.filled(columns.size, 0), high: columns.map(cells => useful_extra(cells)) },
@@ -59,7 +63,13 @@ fn shortest(columns: [Heights], guess: [Size], spare: Size, effort: Size) -> Lis
     }
   }
 
-  best
+  if regions.is_empty() { return best }
+
+  // A search that's cut short stays near its guess, in which one huge cell may have taken the width
+  // that many rows need. So this also tries a share that counts every line alike.
+  line_counts = columns.map(cells => Staircase.sum_of_powers(cells, 1))
+  other = widened(List.filled(columns.size, 0), line_counts, spare)
+  if height(columns, rows, other) < best_height { other } else { best }
 }
 
 // Splits a region's longest side. The half that's nearer to `best` comes last, and so is searched

@@ -81,3 +81,9 @@ test "a table with too many columns to search is still as short as can be" {
   columns = widths.map(width => column_of(line_counts.map(count => count * width), spare))
   expect share(columns, spare, each(0, 100_000)).map(extra => extra + 1) == widths
 }
+
+test "one huge cell doesn't take the width that would halve all the other rows" {
+  huge = column_of([300] + List.filled(400, 1), 12)
+  columns = [huge] + List.filled(10, column_of(List.filled(401, 2), 12))
+  expect share(columns, 12, effort: 0) == [2] + List<Size>.filled(10, 1)
+}

@@ -32,17 +32,17 @@ pub fn Staircase.new(max_extra: Size, value_at: fn(Size) -> Int) -> Staircase {
   Staircase { first, steps }
 }
 
-pub fn Staircase.sum_of_squares(parts: [Staircase]) -> Staircase {
+pub fn Staircase.sum_of_powers(parts: [Staircase], exponent: Size) -> Staircase {
   var falls = Map<Size, Int>()
   for part in parts {
     var before = part.first
     for step in part.steps {
-      falls.get_or_insert(step.extra, 0) += before.pow(2) - step.value.pow(2)
+      falls.get_or_insert(step.extra, 0) += before.pow(exponent) - step.value.pow(exponent)
       before = step.value
     }
   }
 
-  first = parts.sum(part => part.first.pow(2))
+  first = parts.sum(part => part.first.pow(exponent))
   var steps = List<Step>(), value = first
   for fall in falls.entry_list().sorted_by(entry => entry.key) {
     value -= fall.value

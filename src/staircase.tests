@@ -7,10 +7,12 @@ test "a staircase agrees with its function everywhere" (length: u8, max_extra: u
   }
 }
 
-test "squares are added up at every width" (lengths: List<u8>) {
+test "values or their squares are added up at every width" (lengths: List<u8>) {
   parts = lengths.map(length => Staircase.new(30, extra => Int(length) / (extra + 1)))
-  total = Staircase.sum_of_squares(parts)
+  exponent = each(1, 2)
+  total = Staircase.sum_of_powers(parts, exponent)
   for extra in 0..=30 {
-    expect total.step_at(extra).value == lengths.sum(length => (Int(length) / (extra + 1)).pow(2))
+    expect total.step_at(extra).value
+      == lengths.sum(length => (Int(length) / (extra + 1)).pow(exponent))
   }
 }

@@ -20,3 +20,16 @@ test "$(grep -o word out | wc -l)" = 1000000
 awk 'BEGIN { for (column = 1; column < 20000; column++) printf "a b c,"; print "z" }' > in
 check 65535
 test "$(wc -l < notes)" = $((20000 - 65534 / 4))
+
+# This is too large for the search to finish. At its shortest, only the huge cell wraps, four words
+# to a line.
+awk 'BEGIN {
+  for (word = 1; word < 30000; word++) printf "word "
+  for (row = 0; row <= 20000; row++) {
+    printf "word"
+    for (column = 0; column < 10; column++) printf ",ab cd"
+    print ""
+  }
+}' > in
+check 104
+test "$(grep -vc '^+' out)" = $((30000 / 4 + 20000))
