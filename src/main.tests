@@ -103,6 +103,41 @@ test "each dropped column is noted, and its characters aren't" with scenarios {
   })
 }
 
+type Length = Int where 1 <= it <= 15
+type Rank = Int where -1 <= it <= 1
+type Screen = Int where 1 <= it <= 60
+data Sample { word: Length, priority: Rank?, minimum: Length? }
+
+fn Sample.room(self, screen: Screen) -> Int {
+  3 + (@minimum else max(min(min(@word, 12), screen - 4), 1))
+}
+
+test "the command drops what a plain model does" (samples: [Sample; 4], screen: Screen)
+    with scenarios {
+  var kept: List<Int> = [0, 1, 2, 3], options = "-w {screen}"
+  while 1 + kept.sum(at => samples[at].room(screen)) > screen {
+    lowest =
+      kept.find_min_by(at => (samples[at].priority else 0, -at)) else panic("one cell always fits")
+    _ = kept.remove(lowest)
+  }
+
+  for at, sample in samples {
+    if sample.priority is some(priority) { options.add(" -p {at}={priority}") }
+    if sample.minimum is some(minimum) { options.add(" -m {at}={minimum}") }
+  }
+
+  cells = samples.map(sample => "\"a {"x".repeat(sample.word)}\nb\"")
+  with_tool(() => {
+    outcome = run_command(options, input: "0,1,2,3\n" + cells.join(","))
+    expect outcome.exit_code == if kept.is_empty() { 1 } else { 0 }
+    for at in 0..4 {
+      expect outcome.stdout.contains("| {at} ") == kept.has(at)
+      expect outcome.stderr.contains("dropped column {at + 1} \"{at}\"")
+        == not (kept.is_empty() or kept.has(at))
+    }
+  })
+}
+
 test "a doubt is noted once, with its characters and its first place" with scenarios {
   with_tool(() => {
     expect notes_for("a,b\n1,x\n2,é°é\nαβγδε,y", "--ambiguous wide") == [
