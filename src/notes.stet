@@ -122,8 +122,6 @@ fn label(columns: [Column], at: Size) -> Text {
   start = "column {at + 1} \""
   heading = text_of(columns[at].cells[0].glyphs)
   proof printable_ascii_is_harmless(start)
-  proof utf8_chars_join(start, heading)
-  proof utf8_chars_join(start.bytes + heading.bytes, "\"")
   "{start}{heading}\""
 }
 
