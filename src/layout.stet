@@ -149,6 +149,7 @@ spec fn runs_fit(glyphs: [Glyph], count: Int, width: Int, starts_run: fn(Role) -
 
 // Returns the width of the widest run of glyphs in any cell, leaving blanks out.
 fn widest_run(column: Column, starts_run: fn(Role) -> Bool) -> Size {
+  proved require starts_run(:space) and starts_run(:line_break)
   claim every cell in column.cells { runs_fit(cell.glyphs, cell.glyphs.size, result, starts_run) }
   claim result == 0 or any cell in column.cells {
     not runs_fit(cell.glyphs, cell.glyphs.size, result - 1, starts_run)
@@ -160,6 +161,7 @@ fn widest_run(column: Column, starts_run: fn(Role) -> Bool) -> Size {
 }
 
 fn widest_run_in(glyphs: [Glyph], starts_run: fn(Role) -> Bool) -> Size {
+  proved require starts_run(:space) and starts_run(:line_break)
   claim runs_fit(glyphs, glyphs.size, result, starts_run)
   claim result == 0 or not runs_fit(glyphs, glyphs.size, result - 1, starts_run)
 
@@ -171,16 +173,12 @@ fn widest_run_in(glyphs: [Glyph], starts_run: fn(Role) -> Bool) -> Size {
     invariant runs_fit(glyphs, at, widest, starts_run)
     invariant widest == 0 or not runs_fit(glyphs, at, widest - 1, starts_run)
 
-    if glyph.role.is_blank {
+    if starts_run(glyph.role) {
       run = 0
-      spec run_start = at + 1
-    } else if starts_run(glyph.role) {
-      run = glyph.width
-      spec run_start = at
-    } else {
-      run += glyph.width
+      spec run_start = if glyph.role.is_blank { at + 1 } else { at }
     }
 
+    if not glyph.role.is_blank { run += glyph.width }
     widest = max(widest, run)
   }
 
