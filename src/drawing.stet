@@ -17,6 +17,11 @@ pub fn draw(columns: [Column], slots: [Slot], print: fn([u8]) fails io.Error) {
 
   claim never uses print_line except [print_row, print_rule]
 
+  // A rule only comes at the top, below the headings, or at the bottom.
+  claim before print_rule(_, _) {
+    print_row.calls.size <= 1 or print_row.calls.size == columns[0].cells.size
+  }
+
   print_rule(slots, print)
   row_count = columns[0].cells.size
   for row in 0..row_count {

@@ -1,4 +1,4 @@
-import ./samples { cell_of }
+import ./samples { Fragment, cell_of, text_from }
 
 fn column_of(texts: [Str], priority: Int = 0, minimum: ScreenWidth? = none) -> Column {
   Column { cells: texts.map(text => cell_of(text)), priority, minimum }
@@ -59,4 +59,33 @@ test "if the most important column doesn't fit, the failure says what it needs" 
   columns = [column_of(["a"]), column_of(["山"], priority: 1), column_of(["\x1b"], priority: 1)]
   expect lay_out(columns, each(1..6)) fails TooNarrow { needed: 6 }
   expect placed(columns, 6) == [(1, 2)]
+}
+
+test "on the widest screen, a long cell that fits isn't wrapped" {
+  expect placed([column_of(["id"]), column_of(["x".repeat(65_526)])], 65_535)
+    == [(0, 2), (1, 65_526)]
+}
+
+type Spare = Int where 0 <= it <= 30
+
+fn table_height(columns: [Column], left: Size, right: Size) -> Int {
+  List
+    .filled_by(columns[0].cells.size, row => {
+      max(max(wrap(columns[0].cells[row], left).size, wrap(columns[1].cells[row], right).size), 1)
+    })
+    .sum()
+}
+
+test "no other widths make a small table of real text shorter" (
+  texts: [[List<Fragment>; 3]; 2],
+  spare: Spare,
+) {
+  columns = texts.map(cells => Column { cells: cells.map(cell => cell_of(text_from(cell))) })
+  left = minimum_width(columns[0], 80)
+  right = minimum_width(columns[1], 80)
+  least = List
+    .filled_by(spare + 1, extra => table_height(columns, left + extra, right + spare - extra))
+    .min()
+  slots = lay_out(columns, left + right + spare + 7)
+  expect table_height(columns, slots[0].width, slots[1].width) == least
 }

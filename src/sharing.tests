@@ -42,6 +42,15 @@ test "no way to share makes a small table shorter" (rows: List<[Length; 4]>, spa
   expect height_after_sharing(rows, spare, default_effort) == least
 }
 
+test "rows far down a table count as much as the first ones" (
+  rows: List<[Length; 4]>,
+  spare: Spare,
+) {
+  above = List<[Length; 4]>.filled(1000, [1, 1, 1, 1])
+  expect height_after_sharing(above + rows, spare, default_effort)
+    == above.size + height_after_sharing(rows, spare, default_effort)
+}
+
 test "a search that's cut short is no worse than none" (
   rows: List<[Length; 4]>,
   spare: Spare,

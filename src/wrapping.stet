@@ -71,12 +71,23 @@ fn line_end(glyphs: [Glyph], start: Size, width: Size) -> Size {
     result > start
   }
 
+  // A line only ends inside a word if that word is alone on it, and too wide for it.
+  claim if result < glyphs.size and glyphs[result].role is :letter {
+    any end in result + 1..=glyphs.size {
+      width_of(glyphs[start..end]) > width
+        and every at in start + 1..end { glyphs[at].role is :letter | :mark | :joined }
+    }
+  }
+
   var used = 0, cluster_start = start, word_end = start
   for at in start..glyphs.size {
     invariant used == width_of(glyphs[start..at]) and used <= width
     invariant word_end > start
       or cluster_start > start
       or every passed in start + 1..at { glyphs[passed].role.is_attached }
+    invariant word_end == start or glyphs[word_end].role is :word_start | :space
+    invariant word_end > start
+      or every passed in start + 1..at { glyphs[passed].role is :letter | :mark | :joined }
 
     match glyphs[at].role {
       :line_break => return at
@@ -87,6 +98,7 @@ fn line_end(glyphs: [Glyph], start: Size, width: Size) -> Size {
 
     used += glyphs[at].width
     if used > width {
+      prove width_of(glyphs[start..at + 1]) > width
       return if word_end > start { word_end } else { cluster_start }
     }
   }
