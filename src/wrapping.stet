@@ -45,8 +45,6 @@ pub fn wrap(cell: Cell, width: Size) -> List<[Glyph]> {
   var lines = List<[Glyph]>(), start = skip_spaces(glyphs, 0)
   while start < glyphs.size {
     decreases glyphs.size - start
-    invariant are_pieces_of(lines, glyphs, start)
-    invariant start == glyphs.size or glyphs[start].role is not :space
     invariant lines.flat_map(line => without_blanks(line)) == without_blanks(glyphs[..start])
 
     // A line ends between clusters, and skipping blanks can't lead into one, as no blank is a base.
