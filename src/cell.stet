@@ -13,6 +13,9 @@ pub table Role | is_attached: Bool | is_blank: Bool {
   line_break   | false             | true
 }
 
+// The claims about bases go by this column, so they'd miss a slip in it.
+claim Role.mark.is_attached
+
 // One character as it's printed.
 pub type Glyph { pub readonly char: Char, pub readonly width: CharWidth, pub readonly role: Role }
   claim not acts_on_terminal(Int(@char))
@@ -25,6 +28,7 @@ pub const space = Glyph { char: ' ', width: 1, role: :space }
 // A piece of the table's frame.
 pub fn frame(char: Char) -> Glyph {
   proved require char is '+' | '-' | '|' | ':'
+  claim result.char == char and result.width == 1
 
   Glyph { char, width: 1, role: :letter }
 }
