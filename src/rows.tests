@@ -11,6 +11,12 @@ test "pasted control characters are read, and a stray CR doesn't start a row" {
   expect parse("a\n\0\x1b[1m\x0c\nx\ry\n", each(Format.all)) == [["a"], ["\0\x1b[1m\x0c"], ["x y"]]
 }
 
+test "the first line's ending decides whether a lone CR ends a line" {
+  format = each(Format.all)
+  expect parse("a\rb\rc\n", format) == [["a"], ["b"], ["c"]]
+  expect parse("a\n\rb\rc\r\r\n", format) == [["a"], ["b c"]]
+}
+
 fn refusal(input: [u8]) -> Text {
   _ = parse(input, :csv) catch e { return e.message }
   "none"
