@@ -82,6 +82,12 @@ fn columns_of(texts: Rows, ruler: Ruler, options: Options) -> List<Column> {
   })
 }
 
+fn print_notes(lines: [Text]) {
+  claim io.print_error.calls.size == lines.size
+
+  for line in lines { io.print_error("lineup: {line}") }
+}
+
 fn run(options: Options) {
   // One table is drawn. It has the rows that were read, laid out for the width that was asked for.
   claim if succeeds { drawing.draw.calls.size == 1 and drawing.draw returned _ }
@@ -102,15 +108,25 @@ fn run(options: Options) {
   claim before Stdout.write(_) { Stdout.write.calls.size == drawing.print_line.calls.size }
   claim if succeeds { Stdout.write.calls.size == drawing.print_line.calls.size }
 
+  // The notes are given once, and nobody who reads the table through a pipe can cut them off.
+  claim if succeeds { print_notes.calls.size == 1 }
+  claim before print_notes(lines) {
+    last notes.dropped_columns returned dropped
+      and last notes.doubts returned doubts
+      and lines == dropped + doubts
+  }
+
+  claim before Stdout.write(_) {
+    print_notes returned _ or Terminal.is_terminal(:output) returned true
+  }
+
   screen = options.width else terminal_width() else default_width
   texts = rows.parse(io.reader_or_stdin(options.file?.path()).read_all(), options.format)
   ruler = Ruler.new(chars_in(texts), options.ambiguous)
   columns = columns_of(texts, ruler, options)
   slots = layout.lay_out(columns, screen)
   io.with_stdout(print => drawing.draw(columns, slots, print))
-  for note in notes.dropped_columns(columns, slots) + notes.doubts(texts, columns, slots, ruler) {
-    io.print_error("lineup: {note}")
-  }
+  print_notes(notes.dropped_columns(columns, slots) + notes.doubts(texts, columns, slots, ruler))
 }
 
 fn report(exit_code: u8, message: Str) -> u8 {
