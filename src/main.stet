@@ -125,8 +125,14 @@ fn run(options: Options) {
   ruler = Ruler.new(chars_in(texts), options.ambiguous)
   columns = columns_of(texts, ruler, options)
   slots = layout.lay_out(columns, screen)
+  table_notes = notes.dropped_columns(columns, slots) + notes.doubts(texts, columns, slots, ruler)
+
+  // On a screen, the table would scroll the notes out of sight. Elsewhere they can't wait for it,
+  // since a reader that stops early, as `head` does, ends the command.
+  is_on_screen = Terminal.is_terminal(:output)
+  if not is_on_screen { print_notes(table_notes) }
   io.with_stdout(print => drawing.draw(columns, slots, print))
-  print_notes(notes.dropped_columns(columns, slots) + notes.doubts(texts, columns, slots, ruler))
+  if is_on_screen { print_notes(table_notes) }
 }
 
 fn report(exit_code: u8, message: Str) -> u8 {

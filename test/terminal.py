@@ -1,5 +1,5 @@
 #!/usr/bin/env python3
-"""Checks that the built program, $PROGRAM, takes its width from the terminal that it prints to."""
+"""Checks that the built program, $PROGRAM, takes its width from a terminal, and ends with its notes there."""
 import os
 import subprocess
 import termios
@@ -15,8 +15,20 @@ def first_line(terminal_width, *options):
     return line
 
 
+def first_characters(rows, line_count):
+    screen, terminal = os.openpty()
+    subprocess.run([os.environ["PROGRAM"]], input=rows.encode(), stdout=terminal, stderr=terminal, check=True)
+    with open(screen, "rb") as output:
+        characters = b"".join(output.readline()[:1] for _ in range(line_count))
+    os.close(terminal)
+    return characters
+
+
 assert len(first_line(42)) == 42
 assert len(first_line(42, "--width", "61")) == 61
 
 # A serial console may report a width of 0.
 assert len(first_line(0)) == 80
+
+# The note, which starts with "lineup", comes below the table.
+assert first_characters("é", 4) == b"+|+l"
