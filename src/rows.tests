@@ -29,3 +29,7 @@ test "bad input is refused with its line" {
   expect refusal(concat(["a\nb\ncaf", [0xe9], "\n"])) == "line 3: it isn't UTF-8"
   expect refusal("a\n\"b\n") == "line 2: a quote isn't closed"
 }
+
+test "a byte that isn't UTF-8 is found in a file from an old Mac" {
+  expect refusal(concat(["a\rb\rcaf", [0x8e], "\r"])) == "line 3: it isn't UTF-8"
+}
