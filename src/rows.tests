@@ -33,3 +33,28 @@ test "bad input is refused with its line" {
 test "a byte that isn't UTF-8 is found in a file from an old Mac" {
   expect refusal(concat(["a\rb\rcaf", [0x8e], "\r"])) == "line 3: it isn't UTF-8"
 }
+
+table Ending | text: Str {
+  lf         | "\n"
+  cr         | "\r"
+  cr_lf      | "\r\n"
+  cr_cr_lf   | "\r\r\n"
+}
+
+table Row   | text: Str {
+  blank     | ""
+  plain     | "é"
+  replaced  | "\u{fffd}"
+  stray_cr  | "x\ry"
+  stray_lf  | "x\ny"
+  quoted_cr | "\"x\ry\""
+  quoted_lf | "\"x\ny\""
+}
+
+test "every refusal counts lines in the same way" (ending: Ending, rows: List<Row>) {
+  above = "a{ending.text}" + rows.map(row => "{row.text}{ending.text}").join("")
+  (line, _) = refusal("{above}x,y").cut(':')
+  for start in ["", "x", "\"x"] {
+    expect refusal(concat([above, start, [0xff], "\ny"])) == "{line}: it isn't UTF-8"
+  }
+}
