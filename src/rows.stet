@@ -16,9 +16,9 @@ pub fn parse(input: [u8], format: Format) -> Rows {
     every row in result { row.size == result[0].size }
   }
 
-  text = input.utf8() else fail BadInput { message: "line {first_bad_line(input)}: it isn't UTF-8" }
-  leniency = csv.Leniency { quotes: format.quotes, allow_lone_cr: true }
-  strict = csv.repair(text, format.separator, leniency)
+  text = input.utf8()
+    else fail BadInput { message: "line {first_bad_line(input, format)}: it isn't UTF-8" }
+  strict = strict_csv(text, format)
   var reader = csv.reader(strict, format.separator), rows = List<List<Text>>()
   while (reader.next() catch e {
     fail BadInput { message: "line {e.line}: {e.kind.message()}" }
@@ -38,8 +38,12 @@ pub fn parse(input: [u8], format: Format) -> Rows {
   rows
 }
 
-fn first_bad_line(input: [u8]) -> Int {
-  before = input.split('\n').list().find_where(line => line.utf8() is none)
-    else panic("LF is never part of a longer character, so a line is at fault")
-  before + 1
+// Every line of the result but the last ends in LF, whatever it ended in before.
+fn strict_csv(text: Str, format: Format) -> Text {
+  csv.repair(text, format.separator, csv.Leniency { quotes: format.quotes, allow_lone_cr: true })
+}
+
+fn first_bad_line(input: [u8], format: Format) -> Int {
+  at = input.find_invalid_utf8() else panic("the input isn't UTF-8")
+  strict_csv(input[..=at].utf8_lossy(), format).count("\n") + 1
 }
