@@ -42,3 +42,7 @@ test "a wider column never needs more lines" (fragments: List<Fragment>) {
     expect wrap(cell, width + 1).size <= wrap(cell, width).size
   }
 }
+
+test "a zero-width space before a long word doesn't get a line to itself" {
+  expect wrapped("\u{200b}abcdef", 4) == ["\u{200b}abcd", "ef"]
+}
