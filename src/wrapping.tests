@@ -33,11 +33,14 @@ test "line breaks are kept, and spaces at the start of a line aren't" {
   expect wrapped("", 1).is_empty() and wrapped("  ", 1).is_empty()
 }
 
+// No cluster is wider than an escape and everything that takes room when it's attached.
+fn narrowest_for(fragments: [Fragment]) -> Size {
+  6 + fragments.count(fragment => fragment is :spacing_mark | :skin_tone | :emoji) * 2
+}
+
 test "a wider column never needs more lines" (fragments: List<Fragment>) {
   cell = cell_of(text_from(fragments))
-
-  // No cluster is wider than an escape and everything that takes room when it's attached.
-  narrowest = 6 + fragments.count(fragment => fragment is :spacing_mark | :skin_tone | :emoji) * 2
+  narrowest = narrowest_for(fragments)
   for width in narrowest..narrowest + 20 {
     expect wrap(cell, width + 1).size <= wrap(cell, width).size
   }
@@ -45,4 +48,26 @@ test "a wider column never needs more lines" (fragments: List<Fragment>) {
 
 test "a zero-width space before a long word doesn't get a line to itself" {
   expect wrapped("\u{200b}abcdef", 4) == ["\u{200b}abcd", "ef"]
+}
+
+table Invisible    | text: Str {
+  zero_width_space | "\u{200b}"
+  direction_mark   | "\u{200e}"
+  word_joiner      | "\u{2060}"
+  byte_order_mark  | "\u{feff}"
+}
+
+test "what can't be seen at the start of a word doesn't move it" (
+  before: List<Fragment>,
+  invisibles: List<Invisible>,
+  after: List<Fragment>,
+) {
+  start = text_from(before) + each(" ", "\n")
+  rest = each("x".repeat(20), "山", "\x1b") + text_from(after)
+  plain = cell_of(start + rest)
+  pasted = cell_of(start + invisibles.map(invisible => invisible.text).join("") + rest)
+  narrowest = narrowest_for(before + after)
+  for width in narrowest..narrowest + 10 {
+    expect wrap(pasted, width).size == wrap(plain, width).size
+  }
 }
