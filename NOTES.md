@@ -19,7 +19,7 @@
 - In CSV, a quote inside an unquoted cell is text. Outside quotes, and in TSV, a lone CR is read as a space, or dropped at either end of a line. But if the first line ends with one, each ends a line.
 - Cells are aligned left. Spaces at the start or end of a cell's line aren't shown, and nor is a line break at the very end of a cell.
 - Only U+0020 and a tab count as spaces. Others, such as the no-break and ideographic spaces, are text.
-- A line may break at a space, a zero-width space, after a hyphen inside a word if a letter follows, or beside a wide character unless that would strand punctuation. A word is cut, with no hyphen, only if it's wider than its column.
+- A line may break at a space, after a zero-width space that follows something visible, after a hyphen inside a word if a letter follows, or beside a wide character unless that would strand punctuation. A word is cut, with no hyphen, only if it's wider than its column.
 - An emoji sequence, a flag, a syllable and an escape are never split, so a minimum width is raised to hold the widest one, even if the user set it.
 - A combining mark with no base, as at the start of a cell or after an escape, is shown on a dotted circle, ◌.
 - For the default minimum, only spaces and line breaks end a word, and not a space that has a combining mark on it. On a screen of under 16 cells, its limit of 12 shrinks to what one column can have.

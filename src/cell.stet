@@ -115,9 +115,12 @@ pub fn Cell.new(text: Str, ruler: Ruler) -> Cell {
 // A word ends at a blank, a zero-width space, or a hyphen as in Anne-Marie but not -v or 2027-01.
 // Chinese and Japanese have no spaces, so one also ends beside a wide character, unless that would
 // strand punctuation.
-fn role_after(previous: Glyph?, base: Measure?, char: Char, next: Measure) -> Role {
-  some(last) = previous else return :word_start
-  if last.role.is_blank or last.char == '\u{200b}' { return :word_start }
+fn role_after(glyphs: [Glyph], base: Measure?, char: Char, next: Measure) -> Role {
+  last = glyphs.last() else return :word_start
+  if last.role.is_blank { return :word_start }
+
+  // A word that took no room would be left alone on a line, if the next one had to be cut.
+  if last.char == '\u{200b}' and last_cluster_takes_room(glyphs) { return :word_start }
   some(before) = base else return :letter
   if before.kind is :dash and last.role is :letter and unicode.is_letter(char) {
     return :word_start
@@ -125,6 +128,11 @@ fn role_after(previous: Glyph?, base: Measure?, char: Char, next: Measure) -> Ro
 
   strands_punctuation = before.kind is :opening or next.kind is :closing
   if (before.is_wide or next.is_wide) and not strands_punctuation { :word_start } else { :letter }
+}
+
+fn last_cluster_takes_room(glyphs: [Glyph]) -> Bool {
+  glyphs.last_where(glyph => glyph.width > 0 or not glyph.role.is_attached) is some(found)
+    and found.width > 0
 }
 
 type Builder {
@@ -187,7 +195,7 @@ fn Builder.can_attach(self) -> Bool { @glyphs.last() is some(last) and not last.
 fn Builder.start_cluster(edit self, char: Char, measure: Measure) {
   proved require not acts_on_terminal(Int(char))
 
-  role = role_after(@glyphs.last(), @base, char, measure)
+  role = role_after(@glyphs, @base, char, measure)
   @glyphs.push(Glyph { char, width: measure.width, role })
   @base = measure
 }

@@ -27,6 +27,7 @@ test "a cell is as wide as its characters" {
 test "words end at blanks, and beside wide characters but not their punctuation" {
   expect outline("ab c\td\r\ne\n\nf") == "/a·b_/c_/d$/e$$/f"
   expect outline("ab\u{200b}cd") == "/a·b\u{200b}/c·d"
+  expect outline("\x1b\u{200b}cd") == "/\\x1b\u{200b}/c·d"
   expect outline("山「コー」だ。ok") == "/山/「·コ·ー·」/だ·。/o·k"
   expect cell_of("éé", :wide).glyphs[1].role == :letter
 }
@@ -57,7 +58,7 @@ test "a mark with no base is given one, and a space can be one" {
   expect outline("\u{301}") == "/◌\u{301}"
   expect outline("a\n\u{301}\u{302}") == "/a$/◌\u{301}\u{302}"
   expect outline("\x07\u{301}") == "/\\x07·◌\u{301}"
-  expect outline("\u{200b}\u{301}") == "/\u{200b}/◌\u{301}"
+  expect outline("\u{200b}\u{301}") == "/\u{200b}·◌\u{301}"
   expect outline("a \u{301}") == "/a/ \u{301}"
 }
 
