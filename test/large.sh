@@ -17,6 +17,10 @@ awk 'BEGIN { for (word = 0; word < 1000000; word++) printf "word "; print ",b" }
 check 200
 test "$(grep -o word out | wc -l)" = 1000000
 
+# That takes about a second, even on the widest screen.
+timeout 20 "$PROGRAM" --width 65535 in > out
+test "$(grep -o word out | wc -l)" = 1000000
+
 awk 'BEGIN { for (column = 1; column < 20000; column++) printf "a b c,"; print "z" }' > in
 check 65535
 test "$(wc -l < notes)" = $((20000 - 65534 / 4))
