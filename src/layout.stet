@@ -1,9 +1,9 @@
 // Chooses which columns to show, and how wide each one is.
 import ./cell { Cell, Glyph, Role, clusters_fit, width_of }
 import ./dropping { Need, ScreenWidth, column_frame, kept_columns, room_for, table_frame }
+import ./line_counts { line_counts }
 import ./sharing
 import ./staircase { Staircase }
-import ./wrapping { wrap }
 
 // By default a column has room for its longest word, unless that's wider than this. Only blanks end
 // a word here, so that a short Japanese name isn't stacked a character to a line.
@@ -190,6 +190,7 @@ fn heights(column: Column, minimum: Size, spare: Size) -> sharing.Heights {
 
   column.cells.map(cell => {
     useful_extra = min(spare, max(width_of(cell.glyphs) - minimum, 0))
-    Staircase.new(useful_extra, extra => max(wrap(cell, minimum + extra).size, 1))
+    counts = line_counts(cell, minimum, useful_extra)
+    Staircase.new(useful_extra, extra => max(counts[extra], 1))
   })
 }

@@ -1,4 +1,5 @@
 import ./samples { Fragment, cell_of, text_from }
+import ./wrapping { wrap }
 
 fn column_of(texts: [Str], priority: Int = 0, minimum: ScreenWidth? = none) -> Column {
   Column { cells: texts.map(text => cell_of(text)), priority, minimum }

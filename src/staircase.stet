@@ -6,27 +6,13 @@ pub data Step { extra: Size, value: Int }
 // Most cells never wrap, and so have no steps to store.
 pub type Staircase { first: Int, pub readonly steps: List<Step> = [] }
 
-// Finds where `value_at` falls. It bisects, since each call may wrap a long text.
+// Finds where `value_at` falls.
 pub fn Staircase.new(max_extra: Size, value_at: fn(Size) -> Int) -> Staircase {
   first = value_at(0)
-  var steps = List<Step>(), reached = Step { extra: 0, value: first }
-
-  // The points to the right of `reached` whose values are known, with the nearest last.
-  var ahead = List<Step>()
-  if max_extra > 0 {
-    ahead.push(Step { extra: max_extra, value: value_at(max_extra) })
-  }
-
-  while ahead.last() is some(next) {
-    if next.value < reached.value and next.extra - reached.extra > 1 {
-      middle = (reached.extra + next.extra) / 2
-      ahead.push(Step { extra: middle, value: value_at(middle) })
-      continue
-    }
-
-    if next.value < reached.value { steps.push(next) }
-    reached = next
-    _ = ahead.pop()
+  var steps = List<Step>()
+  for extra in 1..=max_extra {
+    value = value_at(extra)
+    if value < (steps.last()?.value else first) { steps.push(Step { extra, value }) }
   }
 
   Staircase { first, steps }
