@@ -9,7 +9,7 @@ import ./appearance { appearance }
 import ./cell { Cell, is_harmless, shapes_of, text_of }
 import ./drawing
 import ./dropping { ScreenWidth }
-import ./layout { Column }
+import ./layout { Column, Slot }
 import ./notes
 import ./preferences { Preference }
 import ./rows { Format, Rows }
@@ -82,6 +82,10 @@ fn columns_of(texts: Rows, ruler: Ruler, options: Options) -> List<Column> {
   })
 }
 
+spec fn was_laid_out(columns: [Column], slots: [Slot]) -> Bool {
+  any layout.lay_out(laid_out, _) returned chosen { laid_out == columns and chosen == slots }
+}
+
 fn print_notes(lines: [Text]) {
   claim io.print_error.calls.size == lines.size
 
@@ -91,10 +95,7 @@ fn print_notes(lines: [Text]) {
 fn run(options: Options) {
   // One table is drawn. It has the rows that were read, laid out for the width that was asked for.
   claim if succeeds { drawing.draw.calls.size == 1 and drawing.draw returned _ }
-  claim before drawing.draw(columns, slots, _) {
-    any layout.lay_out(laid_out, _) returned chosen { laid_out == columns and chosen == slots }
-  }
-
+  claim before drawing.draw(columns, slots, _) { was_laid_out(columns, slots) }
   claim before layout.lay_out(columns, screen) {
     (options.width is none or options.width == screen)
       and last rows.parse returned texts
@@ -108,7 +109,15 @@ fn run(options: Options) {
   claim before Stdout.write(_) { Stdout.write.calls.size == drawing.print_line.calls.size }
   claim if succeeds { Stdout.write.calls.size == drawing.print_line.calls.size }
 
-  // The notes are given once, and nobody who reads the table through a pipe can cut them off.
+  // The notes are about that same table.
+  claim before notes.dropped_columns(columns, slots) { was_laid_out(columns, slots) }
+  claim before notes.doubts(texts, columns, slots, ruler) {
+    was_laid_out(columns, slots)
+      and any rows.parse returned parsed { parsed == texts }
+      and any Ruler.new returned made { made == ruler }
+  }
+
+  // They're given once, and nobody who reads the table through a pipe can cut them off.
   claim if succeeds { print_notes.calls.size == 1 }
   claim before print_notes(lines) {
     last notes.dropped_columns returned dropped
