@@ -30,6 +30,11 @@ test "bad input is refused with its line" {
   expect refusal("a\n\"b\n") == "line 2: a quote isn't closed"
 }
 
+test "text after a quote is kept, but a quoted cell after a space is refused" {
+  expect parse("a\n\"Chef\" knife", :csv) == [["a"], ["\"Chef\" knife"]]
+  expect refusal("a,b\n1, \"x\"") == "line 2: an unquoted cell contains a quote"
+}
+
 test "a byte that isn't UTF-8 is found in a file from an old Mac" {
   expect refusal(concat(["a\rb\rcaf", [0x8e], "\r"])) == "line 3: it isn't UTF-8"
 }
