@@ -162,3 +162,50 @@ test "every kind of doubt has a note of its own" with scenarios {
     }
   })
 }
+
+// Returns the lines below the headings, without the rules.
+fn rows_for(options: Str, input: Str) -> List<Text> {
+  outcome = run_command(options, input: input)
+  expect outcome.exit_code == 0
+  outcome.stdout.lines()[3..].filter(line => not line.starts_with("+")).map(line => "{line}")
+}
+
+test "a no-break character holds on to a wide one" with scenarios {
+  with_tool(() => {
+    expect rows_for("-w 18 -m price=14", "price\nお支払いは100\u{a0}円です\nお支払いは100 円です\n")
+      == [
+        "| お支払いは     |",
+        ": 100\u{a0}円です     :",
+        "| お支払いは100  |",
+        ": 円です         :",
+      ]
+
+    offices = "office\n本社は東\u{2060}京です\n本社は東\u{feff}京です\n本社は東京です\n"
+    expect notes_for(offices)[0].contains("U+2060 U+FEFF")
+    expect rows_for("-w 12 -m office=8", offices) == [
+      "| 本社は   |",
+      ": 東\u{2060}京です :",
+      "| 本社は   |",
+      ": 東\u{feff}京です :",
+      "| 本社は東 |",
+      ": 京です   :",
+    ]
+
+    names = "name\n担当山田\u{202f}太郎\n担当山田\u{2007}太郎\n出張東京\u{2011}大阪\n"
+    expect rows_for("-w 13 -m name=9", names) == [
+      "| 担当山    |",
+      ": 田\u{202f}太郎   :",
+      "| 担当山    |",
+      ": 田\u{2007}太郎   :",
+      "| 出張東    |",
+      ": 京\u{2011}大阪   :",
+    ]
+  })
+}
+
+test "what's held together is cut if it's wider than its column" with scenarios {
+  with_tool(() => {
+    expect rows_for("-w 12 -m total=8", "total\n合計1234567\u{a0}円です\n")
+      == ["| 合計     |", ": 1234567\u{a0} :", ": 円です   :"]
+  })
+}
