@@ -62,6 +62,31 @@ pub spec fn has_every_base(glyphs: [Glyph]) -> Bool {
   }
 }
 
+// This is kept apart from the code's own list, so that a slip in that is caught.
+spec fn is_no_break(glyph: Glyph) -> Bool {
+  Int(glyph.char) is 0xa0 | 0x2007 | 0x202f | 0x2011 | 0x2060 | 0xfeff
+}
+
+spec fn ends_in_no_break(glyphs: [Glyph]) -> Bool {
+  last = glyphs.last() else return false
+  is_no_break(last) or last.role is :mark and ends_in_no_break(glyphs[..glyphs.size - 1])
+}
+
+// Whether a word may start with `next` without being torn from what's before it.
+spec fn may_part(before: [Glyph], next: Glyph) -> Bool {
+  last = before.last() else return true
+  last.role.is_blank
+    or last.char == '\u{200b}'
+    or next.char == ' '
+    or not (ends_in_no_break(before) or is_no_break(next))
+}
+
+spec fn has_whole_words(glyphs: [Glyph]) -> Bool {
+  every at, glyph in glyphs {
+    if glyph.role is :word_start { may_part(glyphs[..at], glyph) }
+  }
+}
+
 pub spec fn clusters_fit(glyphs: [Glyph], width: Int) -> Bool {
   every end in 0..=glyphs.size {
     every start in 0..end {
@@ -85,6 +110,7 @@ spec fn shape_of(glyph: Glyph) -> Shape {
 
 pub type Cell { pub readonly glyphs: List<Glyph> }
   claim has_every_base(@glyphs)
+  claim has_whole_words(@glyphs)
 
 pub fn Cell.new(text: Str, ruler: Ruler) -> Cell {
   claim shapes_of(result.glyphs) == appearance(text.chars.remaining(), ruler)

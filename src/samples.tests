@@ -24,6 +24,8 @@ pub table Fragment | text: Str {
   override         | "\u{202e}"
   joiner           | "\u{200d}"
   zero_width_space | "\u{200b}"
+  no_break_space   | "\u{a0}"
+  word_joiner      | "\u{2060}"
   skin_tone        | "🏽"
   emoji            | "👩"
 }

@@ -71,3 +71,46 @@ test "what can't be seen at the start of a word doesn't move it" (
     expect wrap(pasted, width).size == wrap(plain, width).size
   }
 }
+
+// Expects the word to be on one line in any column that has room for it.
+fn check_kept_whole(word: Str, text: Str, narrowest: Size) {
+  cell = cell_of(text)
+  first = max(narrowest, width_of(cell_of(word).glyphs))
+  for width in first..first + 10 {
+    expect wrap(cell, width).any(line => text_of(line).contains(word))
+  }
+}
+
+table NoBreak    | text: Str {
+  space          | "\u{a0}"
+  figure_space   | "\u{2007}"
+  narrow_space   | "\u{202f}"
+  hyphen         | "\u{2011}"
+  word_joiner    | "\u{2060}"
+  no_width_space | "\u{feff}"
+}
+
+table Neighbor | text: Str {
+  letter       | "z"
+  digit        | "7"
+  dash         | "–"
+  kanji        | "円"
+  emoji        | "👍🏽"
+}
+
+data Link { no_break: NoBreak, has_mark: Bool, next: Neighbor }
+
+test "what no-break characters hold together isn't parted if it fits" (
+  before: List<Fragment>,
+  first: Neighbor,
+  links: [Link; 2],
+  after: List<Fragment>,
+) {
+  var word = "{first.text}"
+  for link in links {
+    word += "{link.no_break.text}{if link.has_mark { "\u{301}" } else { "" }}{link.next.text}"
+  }
+
+  text = "{text_from(before)}山{word}山{text_from(after)}"
+  check_kept_whole(word, text, narrowest_for(before + after))
+}
