@@ -124,6 +124,7 @@ pub fn Cell.new(text: Str, ruler: Ruler) -> Cell {
     invariant (builder.base is not none) == ends_in_base(done, ruler)
     invariant builder.can_attach() == ends_in_word(done, ruler)
     invariant builder.follows_cr == (done.last() == '\r')
+    invariant builder.knows_word()
 
     continues_grapheme = bytes_left > 0
     if not continues_grapheme {
@@ -138,16 +139,22 @@ pub fn Cell.new(text: Str, ruler: Ruler) -> Cell {
   Cell { glyphs: builder.glyphs }
 }
 
-// A word ends at a blank, a zero-width space, or a hyphen as in Anne-Marie but not -v or 2027-01.
-// Chinese and Japanese have no spaces, so one also ends beside a wide character, unless that would
-// strand punctuation.
-fn role_after(glyphs: [Glyph], base: Measure?, char: Char, next: Measure) -> Role {
-  last = glyphs.last() else return :word_start
+// The no-break spaces, the non-breaking hyphen and the word joiners.
+fn holds_neighbors(char: Char) -> Bool {
+  char is '\u{a0}' | '\u{2007}' | '\u{202f}' | '\u{2011}' | '\u{2060}' | '\u{feff}'
+}
+
+// A word ends at a blank or a zero-width space. Unless a no-break character holds it, it also ends
+// at a hyphen as in Anne-Marie but not -v or 2027-01. Chinese and Japanese have no spaces, so it
+// ends beside a wide character too, unless that would strand punctuation.
+fn Builder.role_for(self, char: Char, next: Measure) -> Role {
+  last = @glyphs.last() else return :word_start
   if last.role.is_blank { return :word_start }
 
   // A word that took no room would be left alone on a line, if the next one had to be cut.
-  if last.char == '\u{200b}' and last_cluster_takes_room(glyphs) { return :word_start }
-  some(before) = base else return :letter
+  if last.char == '\u{200b}' and last_cluster_takes_room(@glyphs) { return :word_start }
+  if @holds_next or holds_neighbors(char) { return :letter }
+  some(before) = @base else return :letter
   if before.kind is :dash and last.role is :letter and unicode.is_letter(char) {
     return :word_start
   }
@@ -165,12 +172,16 @@ type Builder {
   glyphs: List<Glyph> = [],
   base: Measure? = none,  // of the character that a mark would combine with, if there is one
   follows_cr: Bool = false,
+  holds_next: Bool = false,  // after a no-break character, and any marks or invisible ones on it
 }
   claim has_every_base(@glyphs)
+  claim has_whole_words(@glyphs)
   claim @base is none or @glyphs.last() is some(last) and last.role is not :line_break
 
 fn Builder.add(edit self, char: Char, continues_grapheme: Bool, ruler: Ruler) {
   proved require not (@follows_cr and @can_attach())
+  proved require @knows_word()
+  claim @knows_word()
   claim if ruler.measure(char).kind is :mark {
     @glyphs.last() == Glyph { char, width: ruler.measure(char).width, role: :mark }
   }
@@ -214,20 +225,26 @@ fn Builder.add(edit self, char: Char, continues_grapheme: Bool, ruler: Ruler) {
   }
 
   @follows_cr = char == '\r'
+  passes_hold_on = measure.kind is :mark or measure.kind is :invisible and char != '\u{200b}'
+  @holds_next = holds_neighbors(char) or @holds_next and passes_hold_on
 }
+
+// The fields that `role_for` goes by only have to agree with the glyphs between characters.
+spec fn Builder.knows_word(self) -> Bool { @holds_next or not ends_in_no_break(@glyphs) }
 
 fn Builder.can_attach(self) -> Bool { @glyphs.last() is some(last) and not last.role.is_blank }
 
 fn Builder.start_cluster(edit self, char: Char, measure: Measure) {
-  proved require not acts_on_terminal(Int(char))
+  proved require not acts_on_terminal(Int(char)) and @knows_word()
 
-  role = role_after(@glyphs, @base, char, measure)
+  role = @role_for(char, measure)
   @glyphs.push(Glyph { char, width: measure.width, role })
   @base = measure
 }
 
 // An escape such as \x1b is one cluster, so that it's never split.
 fn Builder.add_escape(edit self, char: Char, measure: Measure) {
+  proved require @knows_word()
   claim shapes_of(@glyphs) == shapes_of(old @glyphs) + escape(Int(char))
 
   @start_cluster('\\', Measure { ..measure, width: 1, is_wide: false })
@@ -252,6 +269,7 @@ fn hex_digit(value: Int) -> Glyph { escape_part(Char("0123456789abcdef"[value]))
 
 // A mark with no base would combine with the table's padding, or with an escape.
 fn Builder.ensure_base(edit self, ruler: Ruler) {
+  proved require @knows_word()
   claim @can_attach()
   claim if old @base is not none { shapes_of(@glyphs) == shapes_of(old @glyphs) }
 

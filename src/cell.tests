@@ -36,6 +36,29 @@ test "a word may end after a hyphen that's inside it" {
   expect outline("a-b -v 1-2 a\u{2011}b") == "/a·-/b_/-·v_/1·-·2_/a·\u{2011}·b"
 }
 
+test "a no-break character holds its neighbors, whatever is on it" {
+  on_it = each("", "\u{301}", "\u{93e}\u{301}", "\u{200e}")
+  expect outline("山\u{a0}{on_it}田中") == "/山·\u{a0}{on_it}·田/中"
+  expect outline("山\u{2060}{on_it}田中") == "/山\u{2060}{on_it}·田/中"
+}
+
+test "a word joiner still holds when its mark is given a base" {
+  expect outline("\u{2060}\u{301}山") == "/\u{2060}·◌\u{301}·山"
+}
+
+test "a word still ends at a blank or a zero-width space beside a no-break character" {
+  expect outline("a\u{a0} \u{a0}\t\u{2060}\n山") == "/a·\u{a0}_/\u{a0}_/\u{2060}$/山"
+  expect outline("a\u{a0} \u{301}") == "/a·\u{a0}/ \u{301}"
+  expect outline("a\u{200b}\u{a0}\u{200b}b\u{2060}\u{200b}c")
+    == "/a\u{200b}/\u{a0}\u{200b}/b\u{2060}\u{200b}/c"
+  expect outline("\u{a0}\u{200b}\u{200e}山") == "/\u{a0}\u{200b}\u{200e}/山"
+}
+
+test "a zero-width space doesn't end a word if a word joiner is right after it" {
+  expect outline("a\u{200b}\u{2060}b山\u{200b}\u{2060}田")
+    == "/a\u{200b}\u{2060}·b/山\u{200b}\u{2060}·田"
+}
+
 test "whatever a reader sees as one character is one cluster" {
   text = each("e\u{323}\u{302}", "か\u{3099}", "ｶﾞ", "कि", "က\u{102c}", "🇯🇵", "👍🏽", "👩\u{200d}💻")
   expect outline(text) == "/{text}"
