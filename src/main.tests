@@ -209,3 +209,32 @@ test "what's held together is cut if it's wider than its column" with scenarios 
       == ["| 合計     |", ": 1234567\u{a0} :", ": 円です   :"]
   })
 }
+
+test "an option keeps its hyphens" with scenarios {
+  commands = "command\nrun with --verbose now\nsee it as (-v) now\n\"or use it \"\"-v\"\" now\"\n"
+  with_tool(() => {
+    expect rows_for("-w 16 -m command=12", commands) == [
+      "| run with     |",
+      ": --verbose    :",
+      ": now          :",
+      "| see it as    |",
+      ": (-v) now     :",
+      "| or use it    |",
+      ": \"-v\" now     :",
+    ]
+  })
+}
+
+test "a line may break after a hyphen that comes after a letter" with scenarios {
+  texts = "text\nnow wait--then go\nuse --dry-run first\ncall Anne-Marie\n"
+  with_tool(() => {
+    expect rows_for("-w 15 -m text=11", texts) == [
+      "| now wait--  |",
+      ": then go     :",
+      "| use --dry-  |",
+      ": run first   :",
+      "| call Anne-  |",
+      ": Marie       :",
+    ]
+  })
+}
