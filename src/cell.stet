@@ -72,13 +72,20 @@ spec fn ends_in_no_break(glyphs: [Glyph]) -> Bool {
   is_no_break(last) or last.role is :mark and ends_in_no_break(glyphs[..glyphs.size - 1])
 }
 
+// Whether the last word has nothing in it yet but narrow signs, such as -- or ("-.
+spec fn ends_in_signs(glyphs: [Glyph]) -> Bool {
+  last = glyphs.last() else return false
+  is_sign = not (last.char == ' ' or unicode.is_letter(last.char) or unicode.is_digit(last.char))
+  is_sign
+    and last.width < 2
+    and (last.role is :word_start or ends_in_signs(glyphs[..glyphs.size - 1]))
+}
+
 // Whether a word may start with `next` without being torn from what's before it.
 spec fn may_part(before: [Glyph], next: Glyph) -> Bool {
   last = before.last() else return true
-  last.role.is_blank
-    or last.char == '\u{200b}'
-    or next.char == ' '
-    or not (ends_in_no_break(before) or is_no_break(next))
+  if last.role.is_blank or last.char == '\u{200b}' or next.char == ' ' { return true }
+  not (ends_in_no_break(before) or is_no_break(next) or ends_in_signs(before) and next.width < 2)
 }
 
 spec fn has_whole_words(glyphs: [Glyph]) -> Bool {

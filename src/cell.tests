@@ -36,6 +36,28 @@ test "a word may end after a hyphen that's inside it" {
   expect outline("a-b -v 1-2 a\u{2011}b") == "/a·-/b_/-·v_/1·-·2_/a·\u{2011}·b"
 }
 
+table Sign       | text: Str {
+  hyphen         | "-"
+  en_dash        | "–"
+  bracket        | "("
+  quote          | "\""
+  accented       | "*\u{301}"
+  no_break_space | "\u{a0}"
+  escape         | "\x1b"
+}
+
+test "a word only ends at a hyphen if it has a letter or a digit of its own" (
+  before: List<Fragment>,
+  signs: List<Sign>,
+  ambiguous: ruler.Ambiguous,
+) {
+  start = text_from(before) + each(" ", "\n", "a\u{200b}")
+  lead = each("", "é", "7", "٣")
+  option = signs.map(sign => sign.text).join("") + each("-v", "—v")
+  last = cell_of(start + lead + option, ambiguous).glyphs.last()
+  expect last?.role == if lead == "" { Role.letter } else { Role.word_start }
+}
+
 test "a no-break character holds its neighbors, whatever is on it" {
   on_it = each("", "\u{301}", "\u{93e}\u{301}", "\u{200e}")
   expect outline("山\u{a0}{on_it}田中") == "/山·\u{a0}{on_it}·田/中"
