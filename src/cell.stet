@@ -152,8 +152,8 @@ fn holds_neighbors(char: Char) -> Bool {
 }
 
 // A word ends at a blank or a zero-width space. Unless a no-break character holds it, it also ends
-// at a hyphen as in Anne-Marie but not -v or 2027-01. Chinese and Japanese have no spaces, so it
-// ends beside a wide character too, unless that would strand punctuation.
+// at a hyphen as in Anne-Marie but not --verbose or 2027-01. Chinese and Japanese have no spaces,
+// so it ends beside a wide character too, unless that would strand punctuation.
 fn Builder.role_for(self, char: Char, next: Measure) -> Role {
   last = @glyphs.last() else return :word_start
   if last.role.is_blank { return :word_start }
@@ -162,9 +162,8 @@ fn Builder.role_for(self, char: Char, next: Measure) -> Role {
   if last.char == '\u{200b}' and last_cluster_takes_room(@glyphs) { return :word_start }
   if @holds_next or holds_neighbors(char) { return :letter }
   some(before) = @base else return :letter
-  if before.kind is :dash and last.role is :letter and unicode.is_letter(char) {
-    return :word_start
-  }
+  follows_dash = before.kind is :dash and last.role is :letter
+  if follows_dash and @has_letter_or_digit and unicode.is_letter(char) { return :word_start }
 
   strands_punctuation = before.kind is :opening or next.kind is :closing
   if (before.is_wide or next.is_wide) and not strands_punctuation { :word_start } else { :letter }
@@ -180,6 +179,7 @@ type Builder {
   base: Measure? = none,  // of the character that a mark would combine with, if there is one
   follows_cr: Bool = false,
   holds_next: Bool = false,  // after a no-break character, and any marks or invisible ones on it
+  has_letter_or_digit: Bool = false,  // in the word so far, not counting those of an escape
 }
   claim has_every_base(@glyphs)
   claim has_whole_words(@glyphs)
@@ -234,10 +234,15 @@ fn Builder.add(edit self, char: Char, continues_grapheme: Bool, ruler: Ruler) {
   @follows_cr = char == '\r'
   passes_hold_on = measure.kind is :mark or measure.kind is :invisible and char != '\u{200b}'
   @holds_next = holds_neighbors(char) or @holds_next and passes_hold_on
+  @has_letter_or_digit =
+    @can_attach() and (@has_letter_or_digit or unicode.is_letter(char) or unicode.is_digit(char))
 }
 
 // The fields that `role_for` goes by only have to agree with the glyphs between characters.
-spec fn Builder.knows_word(self) -> Bool { @holds_next or not ends_in_no_break(@glyphs) }
+spec fn Builder.knows_word(self) -> Bool {
+  (@holds_next or not ends_in_no_break(@glyphs))
+    and not (ends_in_signs(@glyphs) and (@has_letter_or_digit or @base?.is_wide == true))
+}
 
 fn Builder.can_attach(self) -> Bool { @glyphs.last() is some(last) and not last.role.is_blank }
 
@@ -247,6 +252,7 @@ fn Builder.start_cluster(edit self, char: Char, measure: Measure) {
   role = @role_for(char, measure)
   @glyphs.push(Glyph { char, width: measure.width, role })
   @base = measure
+  if role is :word_start { @has_letter_or_digit = false }
 }
 
 // An escape such as \x1b is one cluster, so that it's never split.

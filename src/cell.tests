@@ -36,6 +36,18 @@ test "a word may end after a hyphen that's inside it" {
   expect outline("a-b -v 1-2 a\u{2011}b") == "/a·-/b_/-·v_/1·-·2_/a·\u{2011}·b"
 }
 
+test "a letter only counts for a hyphen until the next place where a line may break" {
+  expect outline("--a--b-c") == "/-·-·a·-·-/b·-/c"
+  expect outline("山--v") == "/山/-·-·v"
+  expect outline("a \u{301}-v") == "/a/ \u{301}·-·v"
+  expect outline("a\u{a0}--v") == "/a·\u{a0}·-·-/v"
+  expect outline("\u{600}١-v") == "/\u{600}١·-/v"
+}
+
+test "a word may still end beside a wide character, with no letter before the hyphen" {
+  expect outline("--山 －v") == "/-·-/山_/－/v"
+}
+
 table Sign       | text: Str {
   hyphen         | "-"
   en_dash        | "–"

@@ -34,7 +34,7 @@ pub data Measure {
   width: CharWidth,
   doubt: Doubt?,
   is_wide: Bool = false,  // by its class, whatever the policy for ambiguous characters
-}
+} where width == 2 or not is_wide
 
 // The C0 and C1 controls, DEL, the line and paragraph separators, and the bidirectional embeddings,
 // overrides and isolates.
