@@ -49,6 +49,8 @@ test "each failure has its message and exit code, and prints no table" with scen
   with_tool(() => {
     expect run_command("", input: "a\n1,2")
       == failed(1, "line 2: it has 2 cells, but the headings have 1")
+    expect run_command("", input: "a,b\n1, \"x\"\n")
+      == failed(1, "line 2: a space comes before a cell's opening quote")
     expect run_command("people.csv -w 5")
       == failed(1, "the most important column needs a width of 6")
     expect run_command("missing") == failed(2, "\"missing\": no such file or folder")

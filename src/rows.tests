@@ -32,7 +32,8 @@ test "bad input is refused with its line" {
 
 test "text after a quote is kept, but a quoted cell after a space is refused" {
   expect parse("a\n\"Chef\" knife", :csv) == [["a"], ["\"Chef\" knife"]]
-  expect refusal("a,b\n1, \"x\"") == "line 2: an unquoted cell contains a quote"
+  expect refusal("a,b\n1, \"x\"") == "line 2: a space comes before a cell's opening quote"
+  expect parse("a,b\n1,x \"y\"", :csv) == [["a", "b"], ["1", "x \"y\""]]
 }
 
 test "a byte that isn't UTF-8 is found in a file from an old Mac" {
