@@ -64,3 +64,32 @@ test "every refusal counts lines in the same way" (ending: Ending, rows: List<Ro
     expect refusal(concat([above, start, [0xff], "\ny"])) == "{line}: it isn't UTF-8"
   }
 }
+
+// Cells that are read, most of them with a quote that a stricter reader would refuse.
+table GoodCell | text: Str {
+  plain        | " x"
+  inches       | "5\" pipe"
+  inner_quotes | "x \"y\""
+  brand        | "\"Chef\" knife"
+  spaced_brand | " \"Chef\" knife"
+  two_lines    | "\"x\ny\""
+}
+
+table BadCell  | text: Str       | cause: Str {
+  after_space  | " \"x\""        | "a space comes before a cell's opening quote"
+  after_tab    | "\t\"x\""       | "a space comes before a cell's opening quote"
+  after_both   | " \t \"x,\ny\"" | "a space comes before a cell's opening quote"
+  before_text  | "\"x\"\"y\" z"  | "there's text after a cell's closing quote"
+  never_closed | "\"x"           | "a quote isn't closed"
+}
+
+test "a misplaced quote is refused with its own cause and line" (
+  rows: List<[GoodCell; 2]>,
+  beside: GoodCell?,
+) {
+  bad = each(BadCell.all)
+  before = "a,b\n"
+    + rows.map(row => "{row[0].text},{row[1].text}\n").join("")
+    + (beside.map(cell => "{cell.text},") else "")
+  expect refusal("{before}{bad.text}\n") == "line {before.count("\n") + 1}: {bad.cause}"
+}
