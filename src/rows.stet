@@ -20,9 +20,7 @@ pub fn parse(input: [u8], format: Format) -> Rows {
     else fail BadInput { message: "line {first_bad_line(input, format)}: it isn't UTF-8" }
   strict = strict_csv(text, format)
   var reader = csv.reader(strict, format.separator), rows = List<List<Text>>()
-  while (reader.next() catch e {
-    fail BadInput { message: "line {e.line}: {e.kind.message()}" }
-  }) {
+  while (reader.next() catch e { fail BadInput { message: "line {e.line}: {cause(e.kind)}" } }) {
     if rows.first() is some(headings) and reader.row.size != headings.size {
       counts = "{reader.row.size.with_noun("cell", "cells")}, but the headings have {headings.size}"
       fail BadInput { message: "line {reader.line}: it has {counts}" }
@@ -41,6 +39,15 @@ pub fn parse(input: [u8], format: Format) -> Rows {
 // Every line of the result but the last ends in LF, whatever it ended in before.
 fn strict_csv(text: Str, format: Format) -> Text {
   csv.repair(text, format.separator, csv.Leniency { quotes: format.quotes, allow_lone_cr: true })
+}
+
+// `strict_csv` mends every other quote in an unquoted cell, so the reader's words would mislead.
+fn cause(kind: csv.ErrorKind) -> Text {
+  if kind is :bare_quote {
+    "a space comes before a cell's opening quote"
+  } else {
+    "{kind.message()}"
+  }
 }
 
 fn first_bad_line(input: [u8], format: Format) -> Int {
