@@ -90,7 +90,11 @@ spec fn may_part(before: [Glyph], next: Glyph) -> Bool {
 
 spec fn has_whole_words(glyphs: [Glyph]) -> Bool {
   every at, glyph in glyphs {
-    if glyph.role is :word_start { may_part(glyphs[..at], glyph) }
+    match glyph.role {
+      :word_start => may_part(glyphs[..at], glyph)
+      :letter => at > 0 and not glyphs[at - 1].role.is_blank
+      else => true
+    }
   }
 }
 

@@ -1,20 +1,34 @@
 // Breaks a cell into lines.
-import ./cell { Cell, Glyph, clusters_fit, has_every_base, width_of }
+import ./cell { Cell, Glyph, clusters_fit, has_every_base, total_width, width_of }
 
 pub spec fn without_blanks(glyphs: [Glyph]) -> [Glyph] {
   glyphs.filter(glyph => not glyph.role.is_blank)
 }
 
-// Whether the lines are unbroken pieces of the first `count` glyphs, with only blanks around them.
-spec fn are_pieces_of(lines: [[Glyph]], glyphs: [Glyph], count: Int) -> Bool {
+// A line only ends inside a word if that word is alone on it, and too wide for it.
+spec fn may_be_line(glyphs: [Glyph], start: Int, end: Int, width: Int) -> Bool {
+  0 <= start <= end <= glyphs.size
+    and is_between_clusters(glyphs, end)
+    and if end < glyphs.size and glyphs[end].role is :letter {
+      any word_end in end + 1..=glyphs.size {
+        total_width(glyphs[start..word_end]) > width
+          and every at in start + 1..word_end { glyphs[at].role is :letter | :mark | :joined }
+      }
+    }
+}
+
+// Whether the lines are unbroken pieces of the first `count` glyphs, with only blanks around them,
+// and each ends where it may.
+spec fn are_pieces_of(lines: [[Glyph]], glyphs: [Glyph], count: Int, width: Int) -> Bool {
   decreases lines.size
 
   if not 0 <= count <= glyphs.size { return false }
   last = lines.last() else return every at in 0..count { glyphs[at].role.is_blank }
   any start in 0..=count - last.size {
     glyphs[start..start + last.size] == last
+      and may_be_line(glyphs, start, start + last.size, width)
       and every at in start + last.size..count { glyphs[at].role.is_blank }
-      and are_pieces_of(lines[..lines.size - 1], glyphs, start)
+      and are_pieces_of(lines[..lines.size - 1], glyphs, start, width)
   }
 }
 
@@ -32,8 +46,9 @@ pub fn wrap(cell: Cell, width: Size) -> List<[Glyph]> {
   // Only blanks are left out, and the rest stays in order.
   claim result.flat_map(line => without_blanks(line)) == without_blanks(cell.glyphs)
 
-  // No space is lost from inside a line, and a line never runs on past a line break.
-  claim are_pieces_of(result, cell.glyphs, cell.glyphs.size)
+  // No space is lost from inside a line, no word that fits is cut, and a line never runs on past a
+  // line break.
+  claim are_pieces_of(result, cell.glyphs, cell.glyphs.size, width)
   claim every line in result {
     every glyph in line { glyph.role is not :line_break }
   }
@@ -69,13 +84,7 @@ fn line_end(glyphs: [Glyph], start: Size, width: Size) -> Size {
     result > start
   }
 
-  // A line only ends inside a word if that word is alone on it, and too wide for it.
-  claim if result < glyphs.size and glyphs[result].role is :letter {
-    any end in result + 1..=glyphs.size {
-      width_of(glyphs[start..end]) > width
-        and every at in start + 1..end { glyphs[at].role is :letter | :mark | :joined }
-    }
-  }
+  claim may_be_line(glyphs, start, result, width)
 
   var used = 0, cluster_start = start, word_end = start
   for at in start..glyphs.size {
