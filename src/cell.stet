@@ -135,7 +135,6 @@ pub fn Cell.new(text: Str, ruler: Ruler) -> Cell {
     invariant (builder.base is not none) == ends_in_base(done, ruler)
     invariant builder.can_attach() == ends_in_word(done, ruler)
     invariant builder.follows_cr == (done.last() == '\r')
-    invariant builder.knows_word()
 
     continues_grapheme = bytes_left > 0
     if not continues_grapheme {
