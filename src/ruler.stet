@@ -33,7 +33,8 @@ pub data Measure {
   kind: Kind,
   width: CharWidth,
   doubt: Doubt?,
-  is_wide: Bool = false,  // by its class, whatever the policy for ambiguous characters
+  is_wide: Bool = false,   // by its class, whatever the policy for ambiguous characters
+  is_digit: Bool = false,  // a decimal one, of any script
 } where width == 2 or not is_wide
 
 // The C0 and C1 controls, DEL, the line and paragraph separators, and the bidirectional embeddings,
@@ -124,6 +125,7 @@ fn measure(char: Char, properties: Properties, ambiguous: Ambiguous) -> Measure 
     width: if takes_no_room { 0 } else { class_width(properties.width_class, ambiguous) },
     doubt: doubt_about(char, properties, kind),
     is_wide: not takes_no_room and properties.width_class is :wide | :fullwidth,
+    is_digit: properties.category is :nd,
   }
 }
 

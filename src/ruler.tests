@@ -12,7 +12,8 @@ test "wide and fullwidth characters take two cells, and others take one" {
   }
 
   for char in "a7ｱñ\u{a0}◌".chars {
-    expect measured(char, ambiguous) == Measure { kind: :ordinary, width: 1, doubt: none }
+    expect measured(char, ambiguous)
+      == Measure { kind: :ordinary, width: 1, doubt: none, is_digit: char == '7' }
   }
 }
 

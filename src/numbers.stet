@@ -1,0 +1,87 @@
+// Tells which cells are numbers, and where their whole parts end.
+import ./cell { Cell, width_of }
+import ./ruler { Ruler }
+
+const longest_lead = 5
+const longest_unit = 5
+
+// Whichever of . and , isn't the decimal mark may separate the digits of a whole part.
+pub table DecimalMark | mark: Char | separator: Char {
+  point               | '.'        | ','
+  comma               | ','        | '.'
+}
+
+// The glyphs before `whole_end` are its head: the lead and the whole part. The rest are its tail.
+pub type Number { pub readonly text: Cell, pub readonly whole_end: Size }
+  where whole_end <= text.glyphs.size
+
+// Returns none if the text isn't a number.
+pub fn Number.read(text: Str, decimal: DecimalMark, ruler: Ruler) -> Number? {
+  chars = text.char_list()
+  shown = without_final_blanks(without_first_spaces(chars, ruler), ruler)
+  head = shown[..try whole_part_end(shown, decimal, ruler)]
+  Number {
+    text: Cell.new(Text.from_chars(shown), ruler),
+    // An escape or a dotted circle gives a lead more glyphs than it has characters.
+    whole_end: Cell.new(Text.from_chars(head), ruler).glyphs.size,
+  }
+}
+
+pub fn Number.head_width(self) -> Size { width_of(@text.glyphs[..@whole_end]) }
+pub fn Number.tail_width(self) -> Size { width_of(@text.glyphs[@whole_end..]) }
+
+// A space that has a mark on it is shown, so that one stays.
+fn without_first_spaces(chars: [Char], ruler: Ruler) -> [Char] {
+  start = chars.find_where(char => ruler.measure(char).kind is not :space) else return []
+  if start > 0 and ruler.measure(chars[start]).kind is :mark { return chars[start - 1..] }
+
+  chars[start..]
+}
+
+// Leaves out one line break, and the spaces on both sides of it.
+fn without_final_blanks(chars: [Char], ruler: Ruler) -> [Char] {
+  rest = without_final_spaces(chars, ruler)
+  last = rest.last() else return rest
+  if ruler.measure(last).kind is not :line_break { return rest }
+  is_cr_lf = last == '\n' and rest.get(rest.size - 2) == '\r'
+  without_final_spaces(rest[..rest.size - if is_cr_lf { 2 } else { 1 }], ruler)
+}
+
+fn without_final_spaces(chars: [Char], ruler: Ruler) -> [Char] {
+  last = chars.find_last_where(char => ruler.measure(char).kind is not :space) else return []
+  chars[..last + 1]
+}
+
+// Returns how many characters the lead and the whole part have, or none if it isn't a number.
+fn whole_part_end(chars: [Char], decimal: DecimalMark, ruler: Ruler) -> Size? {
+  first = try chars.find_where(char => ruler.measure(char).is_digit)
+  last = try chars.find_last_where(char => ruler.measure(char).is_digit)
+  lead_end = if first > 0 and decimal.is_mark(chars[first - 1]) { first - 1 } else { first }
+  if lead_end > longest_lead or chars[last + 1..].size > longest_unit { return none }
+  if chars.any(char => ruler.measure(char).kind is :line_break) { return none }
+
+  var mark_at: Size? = none
+  for at in lead_end..last {
+    if ruler.measure(chars[at]).is_digit { continue }
+    if mark_at is not none or not ruler.measure(chars[at + 1]).is_digit { return none }
+    if decimal.is_mark(chars[at]) {
+      mark_at = at
+    } else if not decimal.is_separator(chars[at]) {
+      return none
+    }
+  }
+
+  mark_at else last + 1
+}
+
+fn DecimalMark.is_mark(self, char: Char) -> Bool { narrow_form(char) == @mark }
+
+fn DecimalMark.is_separator(self, char: Char) -> Bool {
+  narrow_form(char) == @separator or char is '\'' | ' ' | '\t' | '\u{a0}' | '\u{202f}'
+}
+
+table narrow_form(char: Char) -> Char {
+  '．' => '.'
+  '，' => ','
+  else => char
+}
