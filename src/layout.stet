@@ -2,6 +2,7 @@
 import ./cell { Cell, Glyph, Role, clusters_fit, width_of }
 import ./dropping { Need, ScreenWidth, column_frame, kept_columns, room_for, table_frame }
 import ./line_counts { line_counts }
+import ./numbers { Numbers }
 import ./sharing
 import ./staircase { Staircase }
 
@@ -10,7 +11,12 @@ import ./staircase { Staircase }
 const widest_whole_word = 12
 
 // The first cell is the heading.
-pub data Column { cells: List<Cell>, priority: Int = 0, minimum: ScreenWidth? = none }
+pub data Column {
+  cells: List<Cell>,
+  priority: Int = 0,
+  minimum: ScreenWidth? = none,
+  numbers: Numbers? = none,  // if it's a number column
+}
 
 // A column that's shown, by its position in the input, and the width of its text.
 pub data Slot { column: Size, width: Size }
@@ -38,9 +44,10 @@ spec fn words_fit(glyphs: [Glyph], width: Int) -> Bool {
   }
 }
 
-// Whether the column can be wrapped to `width` at all.
+// Whether the column can be wrapped to `width` at all, with any numbers lined up.
 pub spec fn has_room(column: Column, width: Int) -> Bool {
   every cell in column.cells { clusters_fit(cell.glyphs, width) }
+    and if column.numbers is some(numbers) { numbers.widest_head + numbers.widest_tail <= width }
 }
 
 pub spec fn can_wrap(columns: [Column], slots: [Slot]) -> Bool {
@@ -129,7 +136,7 @@ fn minimum_width(column: Column, screen: ScreenWidth) -> Size {
     min(widest_word, min(widest_whole_word, screen - table_frame - column_frame))
   }
 
-  max(max(preferred, widest_cluster), 1)
+  max(max(preferred, widest_cluster), max(column.numbers?.width() else 0, 1))
 }
 
 spec fn is_run(glyphs: [Glyph], start: Int, end: Int, starts_run: fn(Role) -> Bool) -> Bool {

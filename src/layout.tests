@@ -1,4 +1,4 @@
-import ./samples { Fragment, cell_of, text_from }
+import ./samples { Fragment, cell_of, number_column, text_from }
 import ./wrapping { wrap }
 
 fn column_of(texts: [Str], priority: Int = 0, minimum: ScreenWidth? = none) -> Column {
@@ -46,6 +46,26 @@ test "a minimum that the user sets is kept to, but always has room for a cluster
   expect minimum_width(column_of(["table"], minimum: 1), 80) == 1
   expect minimum_width(column_of(["a山"], minimum: 1), 80) == 2
   expect minimum_width(column_of(["a\x1b"], minimum: 1), 80) == 4
+}
+
+test "a number column has room for its widest head beside its widest tail" {
+  amounts = number_column(["n", "1 234 567 890", "0.125", "n/a"])
+  expect minimum_width(amounts, each(5, 80)) == 17
+  expect minimum_width(Column { ..amounts, minimum: 3 }, 80) == 17
+  expect lay_out([amounts], 20) fails TooNarrow { needed: 21 }
+  expect placed([column_of(["id"]), amounts], 25) == [(0, 2)]
+  expect placed([column_of(["id"]), amounts], 26) == [(0, 2), (1, 17)]
+}
+
+test "a number column's minimum is never less than another column's would be" {
+  expect minimum_width(number_column(["amount", "1.5"]), 80) == 6
+  expect minimum_width(Column { ..number_column(["n", "1.5"]), minimum: 9 }, 80) == 9
+  expect minimum_width(Column { ..number_column(["n", "1", "\x1b"]), minimum: 1 }, 80) == 4
+}
+
+test "the width that numbers need isn't given to another column to keep the table short" {
+  columns = [column_of(["a b c d e f", ""]), number_column(["n", "1 000 000"])]
+  expect placed(columns, 21) == [(0, 5), (1, 9)]
 }
 
 test "as the screen narrows, columns wrap before any is dropped" {

@@ -30,6 +30,27 @@ pub fn Number.read(text: Str, decimal: DecimalMark, ruler: Ruler) -> Number? {
 pub fn Number.head_width(self) -> Size { width_of(@text.glyphs[..@whole_end]) }
 pub fn Number.tail_width(self) -> Size { width_of(@text.glyphs[@whole_end..]) }
 
+// A number column's numbers. The heading, and each other cell that isn't a number, has none.
+pub type Numbers {
+  pub readonly by_row: List<Number?>,
+  pub readonly widest_head: Size,
+  pub readonly widest_tail: Size,
+}
+
+pub fn Numbers.new(take by_row: List<Number?>) -> Numbers {
+  var widest_head = 0, widest_tail = 0
+  for found in by_row {
+    number = found else continue
+    widest_head = max(widest_head, number.head_width())
+    widest_tail = max(widest_tail, number.tail_width())
+  }
+
+  Numbers { by_row, widest_head, widest_tail }
+}
+
+// The width that they take when they're lined up.
+pub fn Numbers.width(self) -> Size { @widest_head + @widest_tail }
+
 // A space that has a mark on it is shown, so that one stays.
 fn without_first_spaces(chars: [Char], ruler: Ruler) -> [Char] {
   start = chars.find_where(char => ruler.measure(char).kind is not :space) else return []

@@ -1,9 +1,18 @@
 // Helpers that the tests of several modules share.
 import ./cell { Cell }
+import ./layout { Column }
+import ./numbers { Number, Numbers }
 import ./ruler { Ambiguous, Ruler }
 
 pub fn cell_of(text: Str, ambiguous: Ambiguous = :narrow) -> Cell {
   Cell.new(text, Ruler.new(Set.of(text.char_list()), ambiguous))
+}
+
+// The first text is the heading.
+pub fn number_column(texts: [Text]) -> Column {
+  ruler = Ruler.new(Set.of(texts.join("").char_list()), :narrow)
+  by_row = texts[1..].map(text => Number.read(text, :point, ruler))
+  Column { cells: texts.map(text => cell_of(text)), numbers: Numbers.new([none] + by_row) }
 }
 
 // Generated text rarely has anything awkward in it, so it's built from these.
