@@ -1,8 +1,8 @@
 // Draws a table. Its frame is ASCII, since the box-drawing characters are of ambiguous width.
 import io
+import ./alignment { Alignment, Block, block_fits, block_for, fits }
 import ./cell { Glyph, frame, space, text_of, total_width, width_of }
 import ./layout { Column, Slot, can_wrap, table_width }
-import ./wrapping { wrap }
 
 // Passes the table to `print` a line at a time. Every column has to have the same number of cells.
 pub fn draw(columns: [Column], slots: [Slot], print: fn([u8]) fails io.Error) {
@@ -65,53 +65,55 @@ fn rule_line(slots: [Slot]) -> List<Glyph> {
 pub fn row_lines(columns: [Column], slots: [Slot], row: Size) -> List<List<Glyph>> {
   proved require can_wrap(columns, slots)
   claim every line in result { width_of(line) == table_width(slots) }
-  claim shows_row(result, wrapped_cells(columns, slots, row), slots)
+  claim shows_row(result, blocks_in(columns, slots, row), slots)
 
-  cells = wrapped_cells(columns, slots, row)
-  height = max(cells.map(lines => lines.size).max() else 0, 1)
+  cells = blocks_in(columns, slots, row)
+  height = max(cells.map(cell => cell.lines.size).max() else 0, 1)
   List.filled_by(height, number => row_line(cells, slots, number))
 }
 
-pub fn wrapped_cells(columns: [Column], slots: [Slot], row: Size) -> List<List<[Glyph]>> {
+pub fn blocks_in(columns: [Column], slots: [Slot], row: Size) -> List<Block> {
   proved require can_wrap(columns, slots)
   claim result.size == slots.size
   claim every at, slot in slots {
-    result[at] == wrap(columns[slot.column].cells[row], slot.width)
+    result[at] == block_for(columns[slot.column], row, slot.width)
   }
 
-  slots.map(slot => wrap(columns[slot.column].cells[row], slot.width))
+  slots.map(slot => block_for(columns[slot.column], row, slot.width))
 }
 
 // A row is just as tall as its tallest cell, or one line if they're all empty.
-pub spec fn shows_row(lines: [List<Glyph>], cells: [List<[Glyph]>], slots: [Slot]) -> Bool {
-  every cell in cells { cell.size <= lines.size }
-    and (lines.size == 1 or lines.size > 1 and any cell in cells { cell.size == lines.size })
+pub spec fn shows_row(lines: [List<Glyph>], cells: [Block], slots: [Slot]) -> Bool {
+  every cell in cells { cell.lines.size <= lines.size }
+    and (lines.size == 1 or lines.size > 1 and any cell in cells { cell.lines.size == lines.size })
     and every number, line in lines { line == line_of(cells, slots, number, slots.size) }
 }
 
 // A row's line has that line of each cell, from left to right, and nothing else but the frame.
 // This returns it as far as the end of the first `count` columns.
-spec fn line_of(cells: [List<[Glyph]>], slots: [Slot], number: Int, count: Int) -> [Glyph] {
+spec fn line_of(cells: [Block], slots: [Slot], number: Int, count: Int) -> [Glyph] {
   border = frame(if number == 0 { '|' } else { ':' })
   if not 0 < count <= min(slots.size, cells.size) { return [border] }
-  text = cells[count - 1].get(number) else []
-  line_of(cells, slots, number, count - 1) + padded(text, slots[count - 1].width) + [border]
+  cell = cells[count - 1]
+  text = padded(cell.lines.get(number) else [], cell.alignment, slots[count - 1].width)
+  line_of(cells, slots, number, count - 1) + text + [border]
 }
 
-spec fn padded(text: [Glyph], width: Int) -> [Glyph] {
+spec fn padded(text: [Glyph], alignment: Alignment, width: Int) -> [Glyph] {
   // So the borders are in the same places on every line.
-  claim if total_width(text) <= width { total_width(result) == width + 2 }
+  claim if fits(text, alignment, width) { total_width(result) == width + 2 }
 
-  [space] + text + range_list(0, width - total_width(text) + 1).map(_ => space)
+  unused = width - total_width(text)
+  before = if alignment is :indented(indent) { indent } else { unused }
+  spaces(before + 1) + text + spaces(unused - before + 1)
 }
+
+spec fn spaces(count: Int) -> [Glyph] { range_list(0, count).map(_ => space) }
 
 // A row's later lines have : for |, which tells the rows apart without a rule between them.
-fn row_line(cells: [List<[Glyph]>], slots: [Slot], number: Size) -> List<Glyph> {
+fn row_line(cells: [Block], slots: [Slot], number: Size) -> List<Glyph> {
   proved require cells.size == slots.size
-  proved require every at, lines in cells {
-    every text in lines { width_of(text) <= slots[at].width }
-  }
-
+  proved require every at, cell in cells { block_fits(cell, slots[at].width) }
   claim width_of(result) == table_width(slots)
   claim result == line_of(cells, slots, number, slots.size)
 
@@ -120,10 +122,16 @@ fn row_line(cells: [List<[Glyph]>], slots: [Slot], number: Size) -> List<Glyph> 
   for at, slot in slots {
     invariant line == line_of(cells, slots, number, at)
 
-    text = cells[at].get(number) else []
-    line.push(space)
+    text = cells[at].lines.get(number) else []
+    unused = slot.width - width_of(text)
+    before = match cells[at].alignment {
+      :indented(indent) => indent
+      :right => unused
+    }
+
+    line.grow_by(before + 1, space)
     line.extend(text)
-    line.grow_by(slot.width - width_of(text) + 1, space)
+    line.grow_by(unused - before + 1, space)
     line.push(border)
   }
 

@@ -1,0 +1,42 @@
+// Places a cell's lines between the sides of its column.
+import ./cell { Glyph, total_width }
+import ./layout { Column, has_room }
+import ./wrapping { wrap }
+
+pub type Alignment = indented(Size) | right
+
+// A cell as it's printed.
+pub data Block { lines: List<[Glyph]>, alignment: Alignment }
+
+pub spec fn fits(line: [Glyph], alignment: Alignment, width: Int) -> Bool {
+  total_width(line) + (if alignment is :indented(indent) { indent } else { 0 }) <= width
+}
+
+// The empty line is for where another cell of the row is taller.
+pub spec fn block_fits(block: Block, width: Int) -> Bool {
+  fits([], block.alignment, width)
+    and every line in block.lines { fits(line, block.alignment, width) }
+}
+
+pub fn block_for(column: Column, row: Size, width: Size) -> Block {
+  proved require has_room(column, width)
+  claim block_fits(result, width)
+  claim if column.numbers is none {
+    result.lines == wrap(column.cells[row], width) and result.alignment is :indented(0)
+  }
+
+  numbers = column.numbers
+    else return Block { lines: wrap(column.cells[row], width), alignment: :indented(0) }
+  if numbers.by_row[row] is some(number) {
+    indent = width - numbers.widest_tail - number.head_width()
+    return Block { lines: [number.text.glyphs[..]], alignment: :indented(indent) }
+  }
+
+  lines = wrap(column.cells[row], width)
+  Block { lines: lines.map(line => without_final_blanks(line)), alignment: :right }
+}
+
+fn without_final_blanks(line: [Glyph]) -> [Glyph] {
+  last = line.find_last_where(glyph => not glyph.role.is_blank) else return []
+  line[..last + 1]
+}
