@@ -11,6 +11,7 @@ import ./drawing
 import ./dropping { ScreenWidth }
 import ./layout { Column, Slot }
 import ./notes
+import ./numbers { DecimalMark, Number, Numbers }
 import ./preferences { Preference }
 import ./rows { Format, Rows }
 import ./ruler { Ambiguous, Ruler }
@@ -29,7 +30,9 @@ data Options {
   ambiguous: Ambiguous = :narrow,  // whether characters such as é and ° take one cell or two
   // a column's priority (default: 0), of which the lowest is dropped first
   priorities: List<Preference>,
-  minimums: List<Preference>,  // a column's least width (default: its longest word, up to 12)
+  minimums: List<Preference>,     // a column's least width (default: its longest word, up to 12)
+  number_headings: List<Text>,    // a column whose numbers are lined up, and never cut
+  decimal: DecimalMark = :point,  // the decimal mark in those columns
 }
   where minimums.all(minimum => ScreenWidth.of(minimum.value) is not none),
     "--min has to be from 1 to 65535"
@@ -40,7 +43,9 @@ Options is cli.Cli {
   width as "-w --width N",
   ambiguous as "--ambiguous",
   priorities as "-p --priority HEADING=N",
-  minimums as "-m --min HEADING=N"
+  minimums as "-m --min HEADING=N",
+  number_headings as "-n --number HEADING",
+  decimal as "--decimal"
 }
 
 fn terminal_width() -> ScreenWidth? {
@@ -75,11 +80,20 @@ fn columns_of(texts: Rows, ruler: Ruler, options: Options) -> List<Column> {
 
   priorities = preferences.for_columns(options.priorities, texts[0])
   minimums = preferences.for_columns(options.minimums, texts[0])
+  named = preferences.named_columns(options.number_headings, texts[0])
   List.filled_by(texts[0].size, at => Column {
     cells: texts.map(row => Cell.new(row[at], ruler)),
     priority: priorities[at] else 0,
     minimum: minimums[at],
+    numbers: if named.has(at) { numbers_in(texts, at, options.decimal, ruler) } else { none },
   })
+}
+
+// A heading is never a number.
+fn numbers_in(texts: Rows, column: Size, decimal: DecimalMark, ruler: Ruler) -> Numbers {
+  Numbers.new(List.filled_by(texts.size, row => {
+    if row == 0 { none } else { Number.read(texts[row][column], decimal, ruler) }
+  }))
 }
 
 spec fn was_laid_out(columns: [Column], slots: [Slot]) -> Bool {

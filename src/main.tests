@@ -62,7 +62,14 @@ test "each failure has its message and exit code, and prints no table" with scen
 
 test "a refusal doesn't repeat a control character from the command line" with scenarios {
   with_tool(() => {
-    for option in ["-p \x1b[1m=1", "-m \u{202e}=1", "-w \x1b[1m", "--\x1b[1m", "\x1b[1m"] {
+    for option in [
+      "-p \x1b[1m=1",
+      "-m \u{202e}=1",
+      "-n \x1b[1m",
+      "-w \x1b[1m",
+      "--\x1b[1m",
+      "\x1b[1m",
+    ] {
       outcome = run_command(option, input: people)
       expect outcome.exit_code == 2 and outcome.stdout == ""
       expect outcome.stderr.char_list().filter(char => char.is_unsafe_to_print()) == ['\n']
@@ -238,5 +245,139 @@ test "a line may break after a hyphen that comes after a letter" with scenarios 
       "| call Anne-  |",
       ": Marie       :",
     ]
+  })
+}
+
+test "the whole parts of a column's numbers end at the same place" with scenarios {
+  amounts = """
+    item,amount
+    plant,"1,234,567,890.50"
+    desk, 98\x20
+    refund,-7.25
+    stamp,.5
+    loss,(1'200.125)
+    none,
+
+    """
+  expected = """
+    +--------+--------------------+
+    | item   |             amount |
+    +--------+--------------------+
+    | plant  | 1,234,567,890.50   |
+    | desk   |            98      |
+    | refund |            -7.25   |
+    | stamp  |              .5    |
+    | loss   |        (1'200.125) |
+    | none   |                    |
+    +--------+--------------------+
+
+    """
+  with_tool(() => {
+    expect run_command("-n amount", input: amounts) == CommandResult { stdout: expected }
+  })
+}
+
+test "numbers are lined up by their measured width" with scenarios {
+  prices = "品名,price,temp\n茶,\"¥1,200\",21.5°C\n米,１２．５万円,-3°C\n塩,80円,100.25\n"
+  with_tool(() => {
+    outcome = run_command("--number price -n temp -m price=16 --ambiguous wide", input: prices)
+    expect outcome.exit_code == 0
+    expect outcome.stdout == """
+      +------+------------------+----------+
+      | 品名 |            price |     temp |
+      +------+------------------+----------+
+      | 茶   |   ¥1,200         |  21.5°C |
+      | 米   |     １２．５万円 |  -3°C   |
+      | 塩   |       80円       | 100.25   |
+      +------+------------------+----------+
+
+      """
+  })
+}
+
+test "the decimal mark may be a comma" with scenarios {
+  prices = """
+    Stadt,Preis
+    Bonn,"1.234,5 €"
+    Lyon,1 200 000 €
+    Wien,"0,125"
+    York,"1,234.50"
+    Bern,"CHF 7,05"
+
+    """
+  with_tool(() => {
+    outcome = run_command("-n Preis --decimal comma", input: prices)
+    expect outcome.exit_code == 0
+    expect outcome.stdout == """
+      +-------+---------------+
+      | Stadt |         Preis |
+      +-------+---------------+
+      | Bonn  |     1.234,5 € |
+      | Lyon  | 1 200 000 €   |
+      | Wien  |         0,125 |
+      | York  |      1,234.50 |
+      | Bern  |     CHF 7,05  |
+      +-------+---------------+
+
+      """
+  })
+}
+
+test "a number column's other cells wrap, and are aligned right" with scenarios {
+  amounts = "id,net amount\na,1200.5\nb,to be  agreed\nc,\"3.125\n\"\nd,7\x07\n"
+  with_tool(() => {
+    outcome = run_command("-w 17 -n 'net amount' -m 'net amount=3'", input: amounts)
+    expect outcome.exit_code == 0
+    expect outcome.stdout == """
+      +----+----------+
+      | id |      net |
+      :    :   amount :
+      +----+----------+
+      | a  | 1200.5   |
+      | b  |    to be |
+      :    :   agreed :
+      | c  |    3.125 |
+      | d  |    7\\x07 |
+      +----+----------+
+
+      """
+  })
+}
+
+test "a number column is left out sooner than have a number cut" with scenarios {
+  amounts = "name,amount,state\nAnn,\"1,234,567,890\",open\nBo,0.125,paid\n"
+  expected = """
+    +------+-------+
+    | name | state |
+    +------+-------+
+    | Ann  | open  |
+    | Bo   | paid  |
+    +------+-------+
+
+    """
+  with_tool(() => {
+    expect run_command("-w 35 -n amount -p amount=-1", input: amounts) == CommandResult {
+      stdout: expected,
+      stderr: "lineup: dropped column 2 \"amount\" to fit the screen\n",
+    }
+
+    expect run_command("-w 20 -n amount -p amount=1", input: amounts)
+      == failed(1, "the most important column needs a width of 21")
+  })
+}
+
+test "a heading is never a number, so it may be cut" with scenarios {
+  with_tool(() => {
+    expect run_command("-w 7 -n 12.50", input: "12.50\n7\n").stdout
+      == "+-----+\n| 12. |\n:  50 :\n+-----+\n|   7 |\n+-----+\n"
+  })
+}
+
+test "an unknown number column or decimal mark is refused" with scenarios {
+  with_tool(() => {
+    expect run_command("-n total", input: "item,amount\ndesk,98\n")
+      == failed(2, "no column is headed \"total\"")
+    outcome = run_command("people.csv --decimal dot")
+    expect outcome.exit_code == 2 and outcome.stdout == ""
   })
 }

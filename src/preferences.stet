@@ -24,14 +24,27 @@ pub fn for_columns(preferences: [Preference], headings: [Text]) -> List<Int?> {
   keys = headings.map(heading => key_of(heading))
   var values = List<Int?>.filled(headings.size, none)
   for preference in preferences {
-    wanted = key_of(preference.heading)
-    if not keys.has(wanted) { fail UnknownHeading { heading: preference.heading } }
-    for at, key in keys {
-      if key == wanted { values[at] = preference.value }
-    }
+    for at in columns_headed(preference.heading, keys) { values[at] = preference.value }
   }
 
   values
+}
+
+// Returns the columns that have any of the wanted headings.
+pub fn named_columns(wanted: [Text], headings: [Text]) -> Set<Size> {
+  keys = headings.map(heading => key_of(heading))
+  Set.of(wanted.flat_map(heading => columns_headed(heading, keys)))
+}
+
+fn columns_headed(heading: Str, keys: [Text]) -> List<Size> {
+  wanted = key_of(heading)
+  var columns = List<Size>()
+  for at, key in keys {
+    if key == wanted { columns.push(at) }
+  }
+
+  if columns.is_empty() { fail UnknownHeading { heading } }
+  columns
 }
 
 // A user can't see the spaces around a heading, or whether its accents are separate characters.

@@ -13,3 +13,9 @@ test "a heading is matched as it looks" {
   expect values(["café=1"], [" cafe\u{301}"]) == [1]
   expect values(["Café=1"], ["café"]) fails UnknownHeading { heading: "Café" }
 }
+
+test "a number column is named in the same way" {
+  expect named_columns(["café", "a=1", "café "], ["café", "b", " cafe\u{301}", "a=1"]).keys()
+    == [0, 2, 3]
+  expect named_columns(["a", "B"], ["a", "b"]) fails UnknownHeading { heading: "B" }
+}
