@@ -149,6 +149,8 @@ pub fn Cell.new(text: Str, ruler: Ruler) -> Cell {
   Cell { glyphs: builder.glyphs }
 }
 
+pub fn Cell.is_blank(self) -> Bool { @glyphs.all(glyph => glyph.role.is_blank) }
+
 // The no-break spaces, the non-breaking hyphen and the word joiners.
 fn holds_neighbors(char: Char) -> Bool {
   char is '\u{a0}' | '\u{2007}' | '\u{202f}' | '\u{2011}' | '\u{2060}' | '\u{feff}'

@@ -131,12 +131,15 @@ fn run(options: Options) {
       and any Ruler.new returned made { made == ruler }
   }
 
+  claim before notes.non_numbers(columns, slots) { was_laid_out(columns, slots) }
+
   // They're given once, and nobody who reads the table through a pipe can cut them off.
   claim if succeeds { print_notes.calls.size == 1 }
   claim before print_notes(lines) {
     last notes.dropped_columns returned dropped
       and last notes.doubts returned doubts
-      and lines == dropped + doubts
+      and last notes.non_numbers returned non_numbers
+      and lines == dropped + doubts + non_numbers
   }
 
   claim before Stdout.write(_) {
@@ -148,7 +151,9 @@ fn run(options: Options) {
   ruler = Ruler.new(chars_in(texts), options.ambiguous)
   columns = columns_of(texts, ruler, options)
   slots = layout.lay_out(columns, screen)
-  table_notes = notes.dropped_columns(columns, slots) + notes.doubts(texts, columns, slots, ruler)
+  table_notes = notes.dropped_columns(columns, slots)
+    + notes.doubts(texts, columns, slots, ruler)
+    + notes.non_numbers(columns, slots)
 
   // On a screen, the table would scroll the notes out of sight. Elsewhere they can't wait for it,
   // since a reader that stops early, as `head` does, ends the command.

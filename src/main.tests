@@ -307,7 +307,7 @@ test "the decimal mark may be a comma" with scenarios {
     """
   with_tool(() => {
     outcome = run_command("-n Preis --decimal comma", input: prices)
-    expect outcome.exit_code == 0
+    expect outcome.exit_code == 0 and outcome.stderr.ends_with("numbers, first in row 4\n")
     expect outcome.stdout == """
       +-------+---------------+
       | Stadt |         Preis |
@@ -327,7 +327,7 @@ test "a number column's other cells wrap, and are aligned right" with scenarios 
   amounts = "id,net amount\na,1200.5\nb,to be  agreed\nc,\"3.125\n\"\nd,7\x07\n"
   with_tool(() => {
     outcome = run_command("-w 17 -n 'net amount' -m 'net amount=3'", input: amounts)
-    expect outcome.exit_code == 0
+    expect outcome.exit_code == 0 and outcome.stderr.ends_with("numbers, first in row 2\n")
     expect outcome.stdout == """
       +----+----------+
       | id |      net |
@@ -379,5 +379,18 @@ test "an unknown number column or decimal mark is refused" with scenarios {
       == failed(2, "no column is headed \"total\"")
     outcome = run_command("people.csv --decimal dot")
     expect outcome.exit_code == 2 and outcome.stdout == ""
+  })
+}
+
+test "cells that aren't numbers are noted last, for the number columns that are shown"
+    with scenarios {
+  table_text = "a,b,c,d,e\n1,\x07,x,1,x\n\" \n\t\n\",y,x,,x\n\u{a0},3,x,2,x\n"
+  with_tool(() => {
+    expect notes_for(table_text, "-w 20 -n e -n d -n b -n a") == [
+      `dropped column 5 "e" to fit the screen`,
+      `control characters are shown as escapes: U+0007, first in row 1 of column 2 "b"`,
+      `column 1 "a" has cells that aren't numbers, first in row 3`,
+      `column 2 "b" has cells that aren't numbers, first in row 1`,
+    ]
   })
 }

@@ -115,6 +115,23 @@ fn examples(chars: Set<Char>) -> Text {
   codes.join(" ") + more
 }
 
+// Returns a note for each number column that's shown, and has other text below its heading.
+pub fn non_numbers(columns: [Column], slots: [Slot]) -> List<Text> {
+  slots.filter_map(slot => {
+    row = try first_non_number(columns[slot.column])
+    "{label(columns, slot.column)} has cells that aren't numbers, first in row {row}"
+  })
+}
+
+fn first_non_number(column: Column) -> Size? {
+  numbers = try column.numbers
+  for row in 1..column.cells.size {
+    if numbers.by_row[row] is none and not column.cells[row].is_blank() { return row }
+  }
+
+  none
+}
+
 // The heading comes from its cell, where it has been made safe to print.
 fn label(columns: [Column], at: Size) -> Text {
   claim is_harmless(result)
