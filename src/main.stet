@@ -32,6 +32,7 @@ data Options {
   priorities: List<Preference>,
   minimums: List<Preference>,     // a column's least width (default: its longest word, up to 12)
   number_headings: List<Text>,    // a column whose numbers are lined up, and never cut
+  find_numbers: Bool,             // do the same for every column that's mostly numbers
   decimal: DecimalMark = :point,  // the decimal mark in those columns
 }
   where minimums.all(minimum => ScreenWidth.of(minimum.value) is not none),
@@ -81,11 +82,15 @@ fn columns_of(texts: Rows, ruler: Ruler, options: Options) -> List<Column> {
   priorities = preferences.for_columns(options.priorities, texts[0])
   minimums = preferences.for_columns(options.minimums, texts[0])
   named = preferences.named_columns(options.number_headings, texts[0])
-  List.filled_by(texts[0].size, at => Column {
-    cells: texts.map(row => Cell.new(row[at], ruler)),
-    priority: priorities[at] else 0,
-    minimum: minimums[at],
-    numbers: if named.has(at) { numbers_in(texts, at, options.decimal, ruler) } else { none },
+  List.filled_by(texts[0].size, at => {
+    cells = texts.map(row => Cell.new(row[at], ruler))
+    var numbers: Numbers? = none
+    if named.has(at) or options.find_numbers {
+      found = numbers_in(texts, at, options.decimal, ruler)
+      if named.has(at) or found.are_most_of(cells) { numbers = found }
+    }
+
+    Column { cells, priority: priorities[at] else 0, minimum: minimums[at], numbers }
   })
 }
 

@@ -394,3 +394,48 @@ test "cells that aren't numbers are noted last, for the number columns that are 
     ]
   })
 }
+
+test "columns that are mostly numbers can be found" with scenarios {
+  readings = """
+    date,2026,half,rate
+    2027-01-04,12,1,5%
+    2027-01-05,n/a,none,
+    2027-01-06,"1,500.5",22,
+    2027-01-07,,maybe,12.75%
+
+    """
+  expected = """
+    +------------+---------+-------+--------+
+    | date       |    2026 | half  |   rate |
+    +------------+---------+-------+--------+
+    | 2027-01-04 |    12   | 1     |  5%    |
+    | 2027-01-05 |     n/a | none  |        |
+    | 2027-01-06 | 1,500.5 | 22    |        |
+    | 2027-01-07 |         | maybe | 12.75% |
+    +------------+---------+-------+--------+
+
+    """
+  with_tool(() => {
+    expect run_command("--find-numbers", input: readings) == CommandResult {
+      stdout: expected,
+      stderr: "lineup: column 2 \"2026\" has cells that aren't numbers, first in row 2\n",
+    }
+  })
+}
+
+fn first_heading(options: Str, input: Str) -> Text {
+  run_command("-m 1=5 {options}", input: input).stdout.lines()[1].first_bytes(9)
+}
+
+test "finding numbers counts no heading and no blank cell, and adds to --number" with scenarios {
+  with_tool(() => {
+    for below in ["", " ,x", "2,x\nn/a,x", "2,x\n\u{200b},x", "\"1.0,5\",x"] {
+      expect first_heading("--find-numbers", "1,b\n{below}") == "| 1     |"
+      expect first_heading("--find-numbers -n 1", "1,b\n{below}") == "|     1 |"
+    }
+
+    expect first_heading("--find-numbers", "1,b\n2,x\n\t,x\n\"\n\n\",x") == "|     1 |"
+    expect first_heading("--find-numbers --decimal comma", "1\n\"1.0,5\"") == "|     1 |"
+    expect first_heading("--decimal comma", "1\n2") == "| 1     |"
+  })
+}

@@ -51,6 +51,11 @@ pub fn Numbers.new(take by_row: List<Number?>) -> Numbers {
 // The width that they take when they're lined up.
 pub fn Numbers.width(self) -> Size { @widest_head + @widest_tail }
 
+// The column's heading and its blank cells aren't counted.
+pub fn Numbers.are_most_of(self, cells: [Cell]) -> Bool {
+  2 * @by_row.count(number => number is not none) > cells[1..].count(cell => not cell.is_blank())
+}
+
 // A space that has a mark on it is shown, so that one stays.
 fn without_first_spaces(chars: [Char], ruler: Ruler) -> [Char] {
   start = chars.find_where(char => ruler.measure(char).kind is not :space) else return []
