@@ -1,5 +1,5 @@
 #!/bin/sh
-# Runs the built program, $PROGRAM, on a long table, a huge cell and a great many columns.
+# Runs the built program, $PROGRAM, on a long table, a huge cell, a great many columns and many numbers.
 set -eu
 
 # The input is ASCII, so a line's length is its width.
@@ -37,3 +37,17 @@ awk 'BEGIN {
 }' > in
 check 104
 test "$(grep -vc '^+' out)" = $((30000 / 4 + 20000))
+
+# Every whole part ends at the same place, though the widest one is in the last row.
+awk 'BEGIN {
+  print "note,amount"
+  for (row = 1; row <= 200000; row++) print "a note that wraps," row * 5 substr(".125", 1, row % 5) "%"
+}' > in
+"$PROGRAM" --width 26 --find-numbers in > out 2> notes
+test ! -s notes
+test "$(grep -c '^| a note | [ 0-9]\{6\}[0-9][.%].\{4\} |$' out)" = 200000
+
+# A number that's wider than any screen isn't cut.
+awk 'BEGIN { print "a,b"; printf "x,"; for (group = 0; group < 1000000; group++) printf "123 "; print "" }' > in
+"$PROGRAM" --width 65535 --find-numbers in > out 2> notes
+test "$(cat notes)" = 'lineup: dropped column 2 "b" to fit the screen'
