@@ -18,11 +18,34 @@ pub spec fn block_fits(block: Block, width: Int) -> Bool {
     and every line in block.lines { fits(line, block.alignment, width) }
 }
 
+// Whether each line has lost the blanks at its end, and nothing else.
+spec fn are_trimmed(trimmed: [[Glyph]], lines: [[Glyph]]) -> Bool {
+  trimmed.size == lines.size and every at, line in lines { is_trimmed(trimmed[at], line) }
+}
+
+spec fn is_trimmed(trimmed: [Glyph], line: [Glyph]) -> Bool {
+  trimmed.size <= line.size
+    and trimmed == line[..trimmed.size]
+    and every at in trimmed.size..line.size { line[at].role.is_blank }
+    and if trimmed.last() is some(last) { not last.role.is_blank }
+}
+
 pub fn block_for(column: Column, row: Size, width: Size) -> Block {
   proved require has_room(column, width)
   claim block_fits(result, width)
   claim if column.numbers is none {
     result.lines == wrap(column.cells[row], width) and result.alignment is :indented(0)
+  }
+
+  // A number is on one line, and its whole part ends at a place that's the same for every row.
+  claim if column.numbers is some(numbers) and numbers.by_row[row] is some(number) {
+    result.lines == [number.text.glyphs[..]]
+      and result.alignment is :indented(indent)
+      and indent + total_width(number.head()) == width - numbers.widest_tail
+  }
+
+  claim if column.numbers is some(numbers) and numbers.by_row[row] is none {
+    result.alignment is :right and are_trimmed(result.lines, wrap(column.cells[row], width))
   }
 
   numbers = column.numbers
@@ -37,6 +60,8 @@ pub fn block_for(column: Column, row: Size, width: Size) -> Block {
 }
 
 fn without_final_blanks(line: [Glyph]) -> [Glyph] {
+  claim is_trimmed(result, line) and total_width(result) <= total_width(line)
+
   last = line.find_last_where(glyph => not glyph.role.is_blank) else return []
   line[..last + 1]
 }

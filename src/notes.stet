@@ -123,7 +123,18 @@ pub fn non_numbers(columns: [Column], slots: [Slot]) -> List<Text> {
   })
 }
 
+spec fn is_non_number(column: Column, row: Int) -> Bool {
+  1 <= row < column.cells.size
+    and column.numbers is some(numbers)
+    and row < numbers.by_row.size
+    and numbers.by_row[row] is none
+    and any glyph in column.cells[row].glyphs { glyph.role is not :space | :line_break }
+}
+
 fn first_non_number(column: Column) -> Size? {
+  claim if result is some(row) { is_non_number(column, row) }
+  claim every row in 0..(result else column.cells.size) { not is_non_number(column, row) }
+
   numbers = try column.numbers
   for row in 1..column.cells.size {
     if numbers.by_row[row] is none and not column.cells[row].is_blank() { return row }

@@ -1,5 +1,5 @@
 // Tells which cells are numbers, and where their whole parts end.
-import ./cell { Cell, width_of }
+import ./cell { Cell, Glyph, total_width, width_of }
 import ./ruler { Ruler }
 
 const longest_lead = 5
@@ -30,14 +30,29 @@ pub fn Number.read(text: Str, decimal: DecimalMark, ruler: Ruler) -> Number? {
 pub fn Number.head_width(self) -> Size { width_of(@text.glyphs[..@whole_end]) }
 pub fn Number.tail_width(self) -> Size { width_of(@text.glyphs[@whole_end..]) }
 
+pub spec fn Number.head(self) -> [Glyph] { @text.glyphs[..@whole_end] }
+pub spec fn Number.tail(self) -> [Glyph] { @text.glyphs[@whole_end..] }
+
 // A number column's numbers. The heading, and each other cell that isn't a number, has none.
 pub type Numbers {
   pub readonly by_row: List<Number?>,
   pub readonly widest_head: Size,
   pub readonly widest_tail: Size,
 }
+  claim is_widest(@widest_head, @by_row, number => number.head())
+  claim is_widest(@widest_tail, @by_row, number => number.tail())
+
+spec fn is_widest(width: Int, by_row: [Number?], part: fn(Number) -> [Glyph]) -> Bool {
+  every found in by_row {
+    if found is some(number) { total_width(part(number)) <= width }
+  }
+    and (width == 0
+      or any found in by_row { found is some(number) and total_width(part(number)) == width })
+}
 
 pub fn Numbers.new(take by_row: List<Number?>) -> Numbers {
+  claim result.by_row == old by_row
+
   var widest_head = 0, widest_tail = 0
   for found in by_row {
     number = found else continue
