@@ -3,6 +3,7 @@ import io
 import ./alignment { Alignment, Block, block_fits, block_for, fits }
 import ./cell { Glyph, frame, space, text_of, total_width, width_of }
 import ./layout { Column, Slot, can_wrap, table_width }
+import ./numbers { Number }
 
 // Passes the table to `print` a line at a time. Every column has to have the same number of cells.
 pub fn draw(columns: [Column], slots: [Slot], print: fn([u8]) fails io.Error) {
@@ -67,7 +68,33 @@ pub fn row_lines(columns: [Column], slots: [Slot], row: Size) -> List<List<Glyph
   claim every line in result { width_of(line) == table_width(slots) }
   claim shows_row(result, blocks_in(columns, slots, row), slots)
 
+  // Each number is whole on the row's first line, and where its whole part ends on the screen
+  // doesn't depend on the row.
+  claim every at, slot in slots {
+    if columns[slot.column].numbers is some(numbers) and numbers.by_row[row] is some(number) {
+      shows_number(
+        result[0],
+        number,
+        table_width(slots[..at]) + 1 + slot.width - numbers.widest_tail,
+      )
+    }
+  }
+
   cells = blocks_in(columns, slots, row)
+  prove every at, slot in slots {
+    if columns[slot.column].numbers is some(numbers) and numbers.by_row[row] is some(number) {
+      shows_number(
+        line_of(cells, slots, 0, slots.size),
+        number,
+        table_width(slots[..at]) + 1 + slot.width - numbers.widest_tail,
+      )
+    }
+  } by {
+    if columns[slot.column].numbers is some(numbers) and numbers.by_row[row] is some(number) {
+      number_is_shown(cells, slots, at, number, slots.size)
+    }
+  }
+
   height = max(cells.map(cell => cell.lines.size).max() else 0, 1)
   List.filled_by(height, number => row_line(cells, slots, number))
 }
@@ -87,6 +114,14 @@ pub spec fn shows_row(lines: [List<Glyph>], cells: [Block], slots: [Slot]) -> Bo
   every cell in cells { cell.lines.size <= lines.size }
     and (lines.size == 1 or lines.size > 1 and any cell in cells { cell.lines.size == lines.size })
     and every number, line in lines { line == line_of(cells, slots, number, slots.size) }
+}
+
+// Whether the line has all of the number, with its whole part ending `place` cells from the left.
+spec fn shows_number(line: [Glyph], number: Number, place: Int) -> Bool {
+  any start in 0..=line.size - number.text.glyphs.size {
+    line[start..start + number.text.glyphs.size] == number.text.glyphs
+      and total_width(line[..start + number.whole_end]) == place
+  }
 }
 
 // A row's line has that line of each cell, from left to right, and nothing else but the frame.
@@ -109,6 +144,37 @@ spec fn padded(text: [Glyph], alignment: Alignment, width: Int) -> [Glyph] {
 }
 
 spec fn spaces(count: Int) -> [Glyph] { range_list(0, count).map(_ => space) }
+
+proof fn number_is_shown(cells: [Block], slots: [Slot], at: Int, number: Number, count: Int) {
+  require 0 <= at < count <= slots.size and cells.size == slots.size
+  require every each_at, cell in cells { block_fits(cell, slots[each_at].width) }
+  require cells[at].lines == [number.text.glyphs[..]]
+  claim if cells[at].alignment is :indented(indent) {
+    shows_number(
+      line_of(cells, slots, 0, count),
+      number,
+      table_width(slots[..at]) + 1 + indent + total_width(number.head()),
+    )
+  }
+
+  if count > at + 1 {
+    number_is_shown(cells, slots, at, number, count - 1)
+  } else if cells[at].alignment is :indented(indent) {
+    width_so_far(cells, slots, at)
+    before = line_of(cells, slots, 0, at) + spaces(indent + 1)
+    line = line_of(cells, slots, 0, count)
+    prove line[before.size..before.size + number.text.glyphs.size] == number.text.glyphs
+    prove line[..before.size + number.whole_end] == before + number.head()
+  }
+}
+
+proof fn width_so_far(cells: [Block], slots: [Slot], count: Int) {
+  require 0 <= count <= slots.size and cells.size == slots.size
+  require every at, cell in cells { block_fits(cell, slots[at].width) }
+  claim total_width(line_of(cells, slots, 0, count)) == table_width(slots[..count])
+
+  if count > 0 { width_so_far(cells, slots, count - 1) }
+}
 
 // A row's later lines have : for |, which tells the rows apart without a rule between them.
 fn row_line(cells: [Block], slots: [Slot], number: Size) -> List<Glyph> {
