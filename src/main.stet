@@ -11,7 +11,7 @@ import ./drawing
 import ./dropping { ScreenWidth }
 import ./layout { Column, Slot }
 import ./notes
-import ./numbers { DecimalMark, Number, Numbers }
+import ./numbers { DecimalMark, Number, Numbers, reads_as }
 import ./preferences { Preference }
 import ./rows { Format, Rows }
 import ./ruler { Ambiguous, Ruler }
@@ -75,9 +75,29 @@ spec fn hold_texts(columns: [Column], texts: Rows, ruler: Ruler) -> Bool {
   }
 }
 
+// Whether each number column has just the numbers that its rows have, below the heading.
+spec fn hold_numbers(columns: [Column], texts: Rows, decimal: DecimalMark, ruler: Ruler) -> Bool {
+  every at, column in columns {
+    if column.numbers is some(numbers) { are_numbers_in(numbers, texts, at, decimal, ruler) }
+  }
+}
+
+spec fn are_numbers_in(
+  numbers: Numbers,
+  texts: Rows,
+  column: Int,
+  decimal: DecimalMark,
+  ruler: Ruler,
+) -> Bool {
+  numbers.by_row.size == texts.size and numbers.by_row[0] is none and every row in 1..texts.size {
+    texts[row].get(column) is some(text) and reads_as(text, numbers.by_row[row], decimal, ruler)
+  }
+}
+
 fn columns_of(texts: Rows, ruler: Ruler, options: Options) -> List<Column> {
   proved require every row in texts { row.size == texts[0].size }
   claim if succeeds { hold_texts(result, texts, ruler) }
+  claim if succeeds { hold_numbers(result, texts, options.decimal, ruler) }
 
   priorities = preferences.for_columns(options.priorities, texts[0])
   minimums = preferences.for_columns(options.minimums, texts[0])
@@ -96,6 +116,8 @@ fn columns_of(texts: Rows, ruler: Ruler, options: Options) -> List<Column> {
 
 // A heading is never a number.
 fn numbers_in(texts: Rows, column: Size, decimal: DecimalMark, ruler: Ruler) -> Numbers {
+  claim are_numbers_in(result, texts, column, decimal, ruler)
+
   Numbers.new(List.filled_by(texts.size, row => {
     if row == 0 { none } else { Number.read(texts[row][column], decimal, ruler) }
   }))
@@ -121,6 +143,7 @@ fn run(options: Options) {
       and last Ruler.new returned ruler
       and ruler.ambiguous == options.ambiguous
       and hold_texts(columns, texts, ruler)
+      and hold_numbers(columns, texts, options.decimal, ruler)
   }
 
   // What's written is each line that's drawn, and nothing else.

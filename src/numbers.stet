@@ -1,5 +1,7 @@
 // Tells which cells are numbers, and where their whole parts end.
-import ./cell { Cell, Glyph, total_width, width_of }
+import ./appearance { appearance }
+import ./cell { Cell, Glyph, shapes_of, total_width, width_of }
+import ./number_grammar { end_trimmed, has_parts, is_number, shown_part, start_trimmed }
 import ./ruler { Ruler }
 
 const longest_lead = 5
@@ -15,16 +17,61 @@ pub table DecimalMark | mark: Char | separator: Char {
 pub type Number { pub readonly text: Cell, pub readonly whole_end: Size }
   where whole_end <= text.glyphs.size
 
+// Whether a number was found just if the text is one, looks as its text does, and has its head.
+pub spec fn reads_as(text: Str, found: Number?, decimal: DecimalMark, ruler: Ruler) -> Bool {
+  shown = shown_part(text.chars.remaining(), ruler)
+  number = found
+    else return every end in 0..=shown.size { not is_number(shown, end, decimal, ruler) }
+  shapes_of(number.text.glyphs) == appearance(shown, ruler) and any end in 0..=shown.size {
+    is_number(shown, end, decimal, ruler)
+      and shapes_of(number.head()) == appearance(shown[..end], ruler)
+  }
+}
+
 // Returns none if the text isn't a number.
 pub fn Number.read(text: Str, decimal: DecimalMark, ruler: Ruler) -> Number? {
+  claim reads_as(text, result, decimal, ruler)
+
   chars = text.char_list()
   shown = without_final_blanks(without_first_spaces(chars, ruler), ruler)
   head = shown[..try whole_part_end(shown, decimal, ruler)]
+  prove shown == shown_part(text.chars.remaining(), ruler)
+  proof looks_the_same_so_far(shown, head.size, ruler)
   Number {
-    text: Cell.new(Text.from_chars(shown), ruler),
+    text: cell_from(shown, ruler),
     // An escape or a dotted circle gives a lead more glyphs than it has characters.
-    whole_end: Cell.new(Text.from_chars(head), ruler).glyphs.size,
+    whole_end: cell_from(head, ruler).glyphs.size,
   }
+}
+
+fn cell_from(chars: [Char], ruler: Ruler) -> Cell {
+  claim shapes_of(result.glyphs) == appearance(chars, ruler)
+
+  text = Text.from_chars(chars)
+  spec read_back = text.chars.remaining()
+  prove read_back.map(char => Int(u32(char))) == utf8_chars(text)
+  proof codes_tell_chars(read_back, chars)
+  Cell.new(text, ruler)
+}
+
+proof fn codes_tell_chars(left: [Char], right: [Char]) {
+  require left.map(char => Int(u32(char))) == right.map(char => Int(u32(char)))
+  claim left == right
+
+  prove left.size == right.size
+  prove every at in 0..left.size {
+    left.map(char => Int(u32(char)))[at] == Int(u32(right[at])) and left[at] == right[at]
+  }
+}
+
+proof fn looks_the_same_so_far(text: [Char], count: Int, ruler: Ruler) {
+  require 0 <= count <= text.size
+
+  spec start = appearance(text[..count], ruler)
+  claim start.size <= appearance(text, ruler).size
+    and appearance(text, ruler)[..start.size] == start
+
+  if count < text.size { looks_the_same_so_far(text[..text.size - 1], count, ruler) }
 }
 
 pub fn Number.head_width(self) -> Size { width_of(@text.glyphs[..@whole_end]) }
@@ -73,6 +120,8 @@ pub fn Numbers.are_most_of(self, cells: [Cell]) -> Bool {
 
 // A space that has a mark on it is shown, so that one stays.
 fn without_first_spaces(chars: [Char], ruler: Ruler) -> [Char] {
+  claim result == start_trimmed(chars, ruler)
+
   start = chars.find_where(char => ruler.measure(char).kind is not :space) else return []
   if start > 0 and ruler.measure(chars[start]).kind is :mark { return chars[start - 1..] }
 
@@ -89,12 +138,19 @@ fn without_final_blanks(chars: [Char], ruler: Ruler) -> [Char] {
 }
 
 fn without_final_spaces(chars: [Char], ruler: Ruler) -> [Char] {
+  claim result == end_trimmed(chars, ruler)
+
   last = chars.find_last_where(char => ruler.measure(char).kind is not :space) else return []
   chars[..last + 1]
 }
 
 // Returns how many characters the lead and the whole part have, or none if it isn't a number.
 fn whole_part_end(chars: [Char], decimal: DecimalMark, ruler: Ruler) -> Size? {
+  claim if result is some(end) { is_number(chars, end, decimal, ruler) }
+  claim every end in 0..=chars.size {
+    if is_number(chars, end, decimal, ruler) { result == end }
+  }
+
   first = try chars.find_where(char => ruler.measure(char).is_digit)
   last = try chars.find_last_where(char => ruler.measure(char).is_digit)
   lead_end = if first > 0 and decimal.is_mark(chars[first - 1]) { first - 1 } else { first }
@@ -103,6 +159,19 @@ fn whole_part_end(chars: [Char], decimal: DecimalMark, ruler: Ruler) -> Size? {
 
   var mark_at: Size? = none
   for at in lead_end..last {
+    invariant every passed in lead_end..(mark_at else at) {
+      ruler.is_digit(chars[passed])
+        or decimal.is_separator(chars[passed]) and ruler.is_digit(chars[passed + 1])
+    }
+
+    invariant if mark_at is some(mark) {
+      lead_end <= mark < at
+        and decimal.is_mark(chars[mark])
+        and not ruler.is_digit(chars[mark])
+        and ruler.is_digit(chars[mark + 1])
+        and every passed in mark + 1..at { ruler.is_digit(chars[passed]) }
+    }
+
     if ruler.measure(chars[at]).is_digit { continue }
     if mark_at is not none or not ruler.measure(chars[at + 1]).is_digit { return none }
     if decimal.is_mark(chars[at]) {
@@ -112,6 +181,7 @@ fn whole_part_end(chars: [Char], decimal: DecimalMark, ruler: Ruler) -> Size? {
     }
   }
 
+  prove has_parts(chars, lead_end, mark_at else last + 1, last + 1, decimal, ruler)
   mark_at else last + 1
 }
 

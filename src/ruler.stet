@@ -160,3 +160,4 @@ pub fn Ruler.measure(self, char: Char) -> Measure {
 pub spec fn Ruler.kind(self, char: Char) -> Kind { @measures.get(char)?.kind else :ordinary }
 pub spec fn Ruler.width(self, char: Char) -> Int { @measures.get(char)?.width else 0 }
 pub spec fn Ruler.doubt(self, char: Char) -> Doubt? { @measures.get(char)?.doubt }
+pub spec fn Ruler.is_digit(self, char: Char) -> Bool { @measures.get(char)?.is_digit else false }
