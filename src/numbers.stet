@@ -48,20 +48,8 @@ fn cell_from(chars: [Char], ruler: Ruler) -> Cell {
   claim shapes_of(result.glyphs) == appearance(chars, ruler)
 
   text = Text.from_chars(chars)
-  spec read_back = text.chars.remaining()
-  prove read_back.map(char => Int(u32(char))) == utf8_chars(text)
-  proof codes_tell_chars(read_back, chars)
+  prove text.chars.remaining().map(char => Int(u32(char))) == utf8_chars(text)
   Cell.new(text, ruler)
-}
-
-proof fn codes_tell_chars(left: [Char], right: [Char]) {
-  require left.map(char => Int(u32(char))) == right.map(char => Int(u32(char)))
-  claim left == right
-
-  prove left.size == right.size
-  prove every at in 0..left.size {
-    left.map(char => Int(u32(char)))[at] == Int(u32(right[at])) and left[at] == right[at]
-  }
 }
 
 proof fn looks_the_same_so_far(text: [Char], count: Int, ruler: Ruler) {
