@@ -17,7 +17,7 @@ pub table DecimalMark | mark: Char | separator: Char {
 pub type Number { pub readonly text: Cell, pub readonly whole_end: Size }
   where whole_end <= text.glyphs.size
 
-// Whether a number was found just if the text is one, looks as its text does, and has its head.
+// Whether a number was found just if the text is one, with the same glyphs and the same whole part.
 pub spec fn reads_as(text: Str, found: Number?, decimal: DecimalMark, ruler: Ruler) -> Bool {
   shown = shown_part(text.chars.remaining(), ruler)
   number = found
