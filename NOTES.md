@@ -1,7 +1,7 @@
 # Notes
 
 ## Open questions
-- **Should the point of an abbreviation count as a decimal mark?** A mark right before the first digit begins the fraction, as in `.5`. So `Rs.500` is lined up as a fraction, and `Rs.1,200` isn't a number at all, and may be cut. With a space after the point, both are read as they're meant. Leaving a mark in the lead when it follows a letter would mend those, but misread `R.5`.
+- **What should happen when a cap is too small for what can't be split?** `--max` can be less than a wide character, an escape or a number column's numbers lined up. Keeping to it would break rule 1, 2, 4, 9 or 10, and dropping the column would break rule 3. So the column is made just wide enough, with no note, as when `--min` is too small. It could get a note instead, or be refused.
 
 ## Rules that must always hold
 1. Every line of the table has exactly the same width under the chosen policy, and fits the screen.
@@ -14,6 +14,7 @@
 8. The hyphens that begin a word stay with the letter after them, unless the word is wider than the column, or one of those characters is wide.
 9. A number in a number column is never cut or wrapped. It's printed whole on one line, or its column isn't shown and I'm told.
 10. The whole parts of a column's numbers all end at the same place on the screen, under either width policy.
+11. Capping a column loses none of its text.
 
 ## Other rules
 - A blank line in the input is skipped. A row with more or fewer cells than the headings is refused, and so is empty input.
@@ -23,14 +24,16 @@
 - A line may break at a space, after a zero-width space that follows something visible, or beside a wide character unless that would strand punctuation. A word is cut, with no hyphen, only if it's wider than its column. An invisible character between spaces is a word too, and may get a line to itself, since no text may be lost.
 - A line may also break after a hyphen or a dash if a letter follows it, and a letter or a digit has come since the last place where the line could break. Those of an escape such as `\x1b` don't count. So an option that's joined to the word before it, as in `は"-v"` or by a no-break space, may break at its hyphens.
 - What no-break characters hold together is one word. They hold through an invisible character, such as a direction mark, but not through a zero-width space. A zero-width space only ends a word if no mark or other invisible character, such as a word joiner, is right after it.
-- An emoji sequence, a flag, a syllable and an escape are never split, so a minimum width is raised to hold the widest one, even if the user set it.
+- An emoji sequence, a flag, a syllable and an escape are never split, so a minimum width is raised to hold the widest one, even if the user set it, and even above `--max`.
 - A combining mark with no base, as at the start of a cell or after an escape, is shown on a dotted circle, ◌.
 - The direction marks, U+200E, U+200F and U+061C, aren't escaped, since right-to-left text needs them. They're printed as format characters, with a note.
-- A column's default minimum is its longest word, up to 12 cells. For that, only spaces and line breaks end a word, and not a space that has a combining mark on it. On a screen of under 16 cells, its limit of 12 shrinks to what one column can have.
-- A number column's minimum is raised to its widest lead and whole part, plus its widest fraction and unit. That outranks the limit of 12, the smaller one on a narrow screen, and `--min`.
+- A column's default minimum is its longest word, up to 12 cells. For that, only spaces and line breaks end a word, and not a space that has a combining mark on it. On a screen of under 16 cells, its limit of 12 shrinks to what one column can have. It comes down to the column's `--max`, if that's lower, and dropping goes by the lower minimum.
+- A number column's minimum is raised to its widest lead and whole part, plus its widest fraction and unit. That outranks the limit of 12, the smaller one on a narrow screen, `--min` and `--max`.
 - A tab is a space in a number too, so it may separate digits. A space that has a combining mark on it is shown, so it counts toward a lead or a unit.
 - An invisible character, such as a zero-width space, counts toward a lead or a unit, and a cell that has one isn't blank. Nor is one that has a no-break or an ideographic space.
 - A column is as wide as its `--min` even if its text is narrower. The table doesn't stretch to fill the screen.
+- A column is no wider than its `--max`, unless its minimum was raised above that. It then gets just that minimum. Neither wrapping to a cap nor going over one gets a note.
+- A column whose last `--min` is above its last `--max` is refused, even if it would have been dropped, or nothing would have fit. The message names the leftmost one, as a note would. A value outside 1 to 65535 is refused even if a later one replaces it.
 - A dropped column stays out, even if dropping a wider one then frees room for it, so that none is shown in place of a more important one.
 - If not even the most important column fits, the command prints no table, and says what width it needs.
 - A very large table may be somewhat taller than it has to be, since the search for its widths gets a fixed amount of work.
