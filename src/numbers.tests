@@ -34,6 +34,11 @@ test "a decimal mark only begins a fraction if a digit is right after it" {
   expect outline(".5.5") is none and outline(".5,000") is none
 }
 
+test "the point of an abbreviation begins a fraction too, unless a space follows it" {
+  expect outline("Rs.500") == "Rs|.500" and outline("Rs.1,200") is none
+  expect outline("Rs. 500") == "Rs. 500|" and outline("Rs. 1,200") == "Rs. 1,200|"
+}
+
 test "the decimal mark may be a comma, and either may be fullwidth" {
   expect outline("1.234,5 €", :comma) == "1.234|,5 €"
   expect outline("1,234.50", :comma) is none
