@@ -15,6 +15,7 @@ pub data Column {
   cells: List<Cell>,
   priority: Int = 0,
   minimum: ScreenWidth? = none,
+  maximum: ScreenWidth? = none,
   numbers: Numbers? = none,  // if it's a number column
 }
 
@@ -61,6 +62,7 @@ spec fn is_wide_enough(column: Column, screen: ScreenWidth, width: Int) -> Bool 
   width >= 1 and has_room(column, width) and match column.minimum {
     some(asked) => width >= asked
     none => width >= min(12, screen - 4)
+      or column.maximum is some(cap) and width >= cap
       or every cell in column.cells { words_fit(cell.glyphs, width) }
   }
 }
@@ -133,9 +135,11 @@ fn minimum_width(column: Column, screen: ScreenWidth) -> Size {
   widest_cluster = widest_run(column, role => not role.is_attached)
   preferred = column.minimum else {
     widest_word = widest_run(column, role => role.is_blank)
-    min(widest_word, min(widest_whole_word, screen - table_frame - column_frame))
+    usual = min(widest_word, min(widest_whole_word, screen - table_frame - column_frame))
+    min(usual, column.maximum else usual)
   }
 
+  // A cap gives way to what can't be split.
   max(max(preferred, widest_cluster), max(column.numbers?.width() else 0, 1))
 }
 
@@ -195,8 +199,10 @@ fn widest_run_in(glyphs: [Glyph], starts_run: fn(Role) -> Bool) -> Size {
 fn heights(column: Column, minimum: Size, spare: Size) -> sharing.Heights {
   proved require has_room(column, minimum)
 
+  // A column is only widened where that saves a line, so it gains nothing from going past its cap.
+  max_extra = if column.maximum is some(cap) { min(spare, max(cap - minimum, 0)) } else { spare }
   column.cells.map(cell => {
-    useful_extra = min(spare, max(width_of(cell.glyphs) - minimum, 0))
+    useful_extra = min(max_extra, max(width_of(cell.glyphs) - minimum, 0))
     counts = line_counts(cell, minimum, useful_extra)
     Staircase.new(useful_extra, extra => max(counts[extra], 1))
   })

@@ -87,6 +87,48 @@ test "on the widest screen, a long cell that fits isn't wrapped" {
     == [(0, 2), (1, 65_526)]
 }
 
+fn capped(column: Column, maximum: ScreenWidth) -> Column { Column { ..column, maximum } }
+
+test "a column wraps to its cap, and stays narrower if it needs less" {
+  words = column_of(["one two six ten"])
+  expect placed([capped(words, each(15, 16, 65_535))], 80) == [(0, 15)]
+  expect placed([capped(words, each(7..=14))], 80) == [(0, 7)]
+  expect placed([capped(words, each(3..=6))], 80) == [(0, 3)]
+}
+
+test "a default minimum comes down to the cap, so a column that was dropped may fit" {
+  email = column_of(["taro.yamada@example.jp"])
+  expect minimum_width(capped(email, 13), 80) == 12
+  expect minimum_width(capped(email, 11), 80) == 11
+  expect minimum_width(capped(email, 11), 10) == 6
+  expect placed([column_of(["id"]), capped(email, 9)], 17) == [(0, 2)]
+  expect placed([column_of(["id"]), capped(email, 8)], 17) == [(0, 2), (1, 8)]
+}
+
+test "an equal minimum and cap fix a column's width" {
+  column = column_of([each("", "a", "one two six ten", "Donaudampfschifffahrt")], minimum: 9)
+  expect placed([capped(column, 9)], each(13, 80)) == [(0, 9)]
+}
+
+test "the other columns may use the width that a capped one can't" {
+  long = column_of(["x".repeat(60)], minimum: 1)
+  short = column_of(["y".repeat(20)], minimum: 1)
+  expect placed([long, short], 47) == [(0, 30), (1, 10)]
+  expect placed([capped(long, 20), short], 47) == [(0, 20), (1, 20)]
+}
+
+test "a cap gives way to a cluster, but by no more than that needs" {
+  expect placed([capped(column_of(["山田 太郎"]), 1)], 80) == [(0, 2)]
+  expect placed([capped(column_of(["one two\x1b"]), each(1..=4))], 80) == [(0, 4)]
+  expect placed([capped(column_of(["a山b"], minimum: 1), 1)], 80) == [(0, 2)]
+}
+
+test "a cap gives way to numbers lined up, but not to their heading" {
+  amounts = capped(number_column(["the net amount", "1200", "0.125"]), each(1..=8))
+  expect placed([amounts], 80) == [(0, 8)]
+  expect placed([column_of(["id"]), amounts], 16) == [(0, 2)]
+}
+
 type Spare = Int where 0 <= it <= 30
 
 fn table_height(columns: [Column], left: Size, right: Size) -> Int {
@@ -108,5 +150,34 @@ test "no other widths make a small table of real text shorter" (
     .filled_by(spare + 1, extra => table_height(columns, left + extra, right + spare - extra))
     .min()
   slots = lay_out(columns, left + right + spare + 7)
+  expect table_height(columns, slots[0].width, slots[1].width) == least
+}
+
+type Cap = Int where 1 <= it <= 20
+
+test "no other widths within the caps make a small table shorter" (
+  texts: [[List<Fragment>; 3]; 2],
+  caps: [Cap; 2],
+  spare: Spare,
+) {
+  columns = List.filled_by(2, at => {
+    Column { cells: texts[at].map(cell => cell_of(text_from(cell))), maximum: caps[at] }
+  })
+
+  left = minimum_width(columns[0], 80)
+  right = minimum_width(columns[1], 80)
+  widest_left = max(left, caps[0])
+  widest_right = max(right, caps[1])
+  least = List
+    .filled_by(spare + 1, extra => {
+      table_height(
+        columns,
+        min(left + extra, widest_left),
+        min(right + spare - extra, widest_right),
+      )
+    })
+    .min()
+  slots = lay_out(columns, left + right + spare + 7)
+  expect slots[0].width <= widest_left and slots[1].width <= widest_right
   expect table_height(columns, slots[0].width, slots[1].width) == least
 }
