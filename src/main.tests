@@ -65,6 +65,7 @@ test "a refusal doesn't repeat a control character from the command line" with s
     for option in [
       "-p \x1b[1m=1",
       "-m \u{202e}=1",
+      "--max \x1b[1m=1",
       "-n \x1b[1m",
       "-w \x1b[1m",
       "--\x1b[1m",
@@ -437,5 +438,161 @@ test "finding numbers counts no heading and no blank cell, and adds to --number"
     expect first_heading("--find-numbers", "1,b\n2,x\n\t,x\n\"\n\n\",x") == "|     1 |"
     expect first_heading("--find-numbers --decimal comma", "1\n\"1.0,5\"") == "|     1 |"
     expect first_heading("--decimal comma", "1\n2") == "| 1     |"
+  })
+}
+
+test "text that's wider than its cap wraps, with no note" with scenarios {
+  input = "id,note\n1,Call before delivery on Friday after ten\n2,Leave at the door\n"
+  expected = """
+    +----+----------------------+
+    | id | note                 |
+    +----+----------------------+
+    | 1  | Call before delivery |
+    :    : on Friday after ten  :
+    | 2  | Leave at the door    |
+    +----+----------------------+
+
+    """
+  with_tool(() => {
+    expect run_command("-w 80 --max note=20", input: input) == CommandResult { stdout: expected }
+  })
+}
+
+test "the last cap counts, and a column that needs less stays narrower" with scenarios {
+  input = "name,city\nAda Lovelace,London\nAlan Turing,Wilmslow\n"
+  expected = """
+    +--------------+----------+
+    | name         | city     |
+    +--------------+----------+
+    | Ada Lovelace | London   |
+    | Alan Turing  | Wilmslow |
+    +--------------+----------+
+
+    """
+  with_tool(() => {
+    expect run_command("-w 80 --max name=4 --max city=40 --max name=30", input: input)
+      == CommandResult { stdout: expected }
+  })
+}
+
+test "a cap cuts longer words, so a column that was dropped may fit" with scenarios {
+  input = "id,email\n1,taro.yamada@example.jp\n2,zoe@example.ch\n"
+  expected = """
+    +----+----------+
+    | id | email    |
+    +----+----------+
+    | 1  | taro.yam |
+    :    : ada@exam :
+    :    : ple.jp   :
+    | 2  | zoe@exam |
+    :    : ple.ch   :
+    +----+----------+
+
+    """
+  with_tool(() => {
+    expect run_command("-w 17 --max email=8", input: input) == CommandResult { stdout: expected }
+  })
+}
+
+test "the other columns use the width that a capped one can't" with scenarios {
+  input = """
+    fault,fix
+    the pump leaks oil when it has run for an hour,new seal
+    the fan is loud and it rattles at top speed,oil it
+    no power,swap the fuse and test the plug
+
+    """
+  expected = """
+    +------------------------+---------------------------------+
+    | fault                  | fix                             |
+    +------------------------+---------------------------------+
+    | the pump leaks oil     | new seal                        |
+    : when it has run for an :                                 :
+    : hour                   :                                 :
+    | the fan is loud and it | oil it                          |
+    : rattles at top speed   :                                 :
+    | no power               | swap the fuse and test the plug |
+    +------------------------+---------------------------------+
+
+    """
+  with_tool(() => {
+    expect run_command("-w 60 --max fault=22", input: input) == CommandResult { stdout: expected }
+  })
+}
+
+test "a cap counts cells, and not characters" with scenarios {
+  input = "id,備考\n1,来週の会議は本社で\n2,café crème\n"
+  expected = """
+    +----+---------+
+    | id | 備考    |
+    +----+---------+
+    | 1  | 来週の  |
+    :    : 会議は  :
+    :    : 本社で  :
+    | 2  | café    |
+    :    : crème   :
+    +----+---------+
+
+    """
+  with_tool(() => {
+    outcome = run_command("-w 40 --max 備考=7", input: input)
+    expect outcome.exit_code == 0 and outcome.stdout == expected
+    expect outcome.stderr == run_command("", input: input).stderr
+  })
+}
+
+test "an equal --min and --max fix a column's width, and its heading wraps" with scenarios {
+  input = "delivery status,id\nopen,1\nsent,2\n"
+  expected = """
+    +-----------+----+
+    | delivery  | id |
+    : status    :    :
+    +-----------+----+
+    | open      | 1  |
+    | sent      | 2  |
+    +-----------+----+
+
+    """
+  with_tool(() => {
+    expect run_command("-w 80 --min 'delivery status=9' --max 'delivery status=9'", input: input)
+      == CommandResult { stdout: expected }
+  })
+}
+
+test "a cap loses no wide character or escape, and cuts no number" with scenarios {
+  input = "a,b,sum due\n山田,x\x07,\"1,200\"\nab,y,.25\n"
+  with_tool(() => {
+    outcome = run_command("--find-numbers --max a=1 --max b=1 --max 'sum due'=5", input: input)
+    expect outcome.exit_code == 0
+    expect outcome.stderr == run_command("--find-numbers", input: input).stderr
+    expect outcome.stdout == """
+      +----+------+----------+
+      | a  | b    |  sum due |
+      +----+------+----------+
+      | 山 | x    | 1,200    |
+      : 田 : \\x07 :          :
+      | ab | y    |      .25 |
+      +----+------+----------+
+
+      """
+  })
+}
+
+test "a cap applies to every column that has its heading" with scenarios {
+  with_tool(() => {
+    expect rows_for("--max é=1", "é,b, e\u{301}\nxy,xy,xy\n")
+      == ["| x | xy | x |", ": y :    : y :"]
+  })
+}
+
+test "a cap that can't apply is refused" with scenarios {
+  input = "id,note\n1,Call first\n"
+  with_tool(() => {
+    expect run_command("--max town=1", input: input) == failed(2, "no column is headed \"town\"")
+    expect run_command("--max note=65535", input: input) == run_command("", input: input)
+    for cap in ["note=0", "note=-1", "note=65536", "note=wide", "note", "note=0 --max note=9"] {
+      outcome = run_command("-w 80 --max {cap}", input: input)
+      expect outcome.exit_code == 2 and outcome.stdout == "" and outcome.stderr.contains("--max")
+    }
   })
 }
