@@ -71,6 +71,13 @@ spec fn is_minimum(column: Column, screen: ScreenWidth, width: Int) -> Bool {
   is_wide_enough(column, screen, width) and not is_wide_enough(column, screen, width - 1)
 }
 
+// Returns the leftmost column whose minimum was asked to be above its cap.
+pub fn first_conflict(columns: [Column]) -> Size? {
+  columns.find_where(
+    column => column.minimum is some(asked) and column.maximum is some(cap) and asked > cap
+  )
+}
+
 // Not even the most important column fits.
 pub data TooNarrow { needed: Int }
 

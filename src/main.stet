@@ -134,6 +134,9 @@ fn numbers_in(texts: Rows, column: Size, decimal: DecimalMark, ruler: Ruler) -> 
   }))
 }
 
+// A column that was asked to be wider than its cap, as a note would name it.
+data MinAboveMax { label: Text }
+
 spec fn was_laid_out(columns: [Column], slots: [Slot]) -> Bool {
   any layout.lay_out(laid_out, _) returned chosen { laid_out == columns and chosen == slots }
 }
@@ -189,6 +192,10 @@ fn run(options: Options) {
   texts = rows.parse(io.reader_or_stdin(options.file?.path()).read_all(), options.format)
   ruler = Ruler.new(chars_in(texts), options.ambiguous)
   columns = columns_of(texts, ruler, options)
+  if layout.first_conflict(columns) is some(at) {
+    fail MinAboveMax { label: notes.label(columns, at) }
+  }
+
   slots = layout.lay_out(columns, screen)
   table_notes = notes.dropped_columns(columns, slots)
     + notes.doubts(texts, columns, slots, ruler)
@@ -214,6 +221,7 @@ fn main() -> u8 {
       layout.TooNarrow(narrow) =>
         report(1, "the most important column needs a width of {narrow.needed}")
       preferences.UnknownHeading(unknown) => report(2, "no column is headed \"{unknown.heading}\"")
+      MinAboveMax(conflict) => report(2, "--min is above --max for {conflict.label}")
       io.Error(error) => report(2, "{error}")
     }
   }

@@ -596,3 +596,23 @@ test "a cap that can't apply is refused" with scenarios {
     }
   })
 }
+
+test "a --min above its --max is refused, even if the column wouldn't be shown" with scenarios {
+  with_tool(() => {
+    for width in [80, 8, 1] {
+      expect run_command("-w {width} --min note=10 --max note=9", input: "id,note\n1,Call first\n")
+        == failed(2, `--min is above --max for column 2 "note"`)
+    }
+  })
+}
+
+test "the refusal goes by the last values, and safely names the leftmost column" with scenarios {
+  with_tool(() => {
+    expect run_command("-m c=3 --max c=2 -m b=3 --max b=2 -m a=3 --max a=3", input: "a,b,c,b")
+      == failed(2, `--min is above --max for column 2 "b"`)
+    expect run_command("-m a=3 --max a=2 -m b=3 --max b=2 -m a=2 --max b=3", input: "a,b")
+      == CommandResult { stdout: "+----+-----+\n| a  | b   |\n+----+-----+\n" }
+    expect run_command("-m 'a\x1b\nb=3' --max 'a\x1b\nb=2'", input: "\"a\x1b\nb\"")
+      == failed(2, `--min is above --max for column 1 "a\x1b b"`)
+  })
+}

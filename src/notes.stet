@@ -144,7 +144,7 @@ fn first_non_number(column: Column) -> Size? {
 }
 
 // The heading comes from its cell, where it has been made safe to print.
-fn label(columns: [Column], at: Size) -> Text {
+pub fn label(columns: [Column], at: Size) -> Text {
   claim is_harmless(result)
 
   start = "column {at + 1} \""
