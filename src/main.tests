@@ -116,14 +116,20 @@ test "each dropped column is noted, and its characters aren't" with scenarios {
 type Length = Int where 1 <= it <= 15
 type Rank = Int where -1 <= it <= 1
 type Screen = Int where 1 <= it <= 60
-data Sample { word: Length, priority: Rank?, minimum: Length? }
+data Sample { word: Length, priority: Rank?, minimum: Length?, maximum: Length? }
 
 fn Sample.room(self, screen: Screen) -> Int {
-  3 + (@minimum else max(min(min(@word, 12), screen - 4), 1))
+  3 + (@minimum else max(min(min(@word, 12), min(screen - 4, @maximum else 12)), 1))
 }
 
-test "the command drops what a plain model does" (samples: [Sample; 4], screen: Screen)
+fn Sample.is_refused(self) -> Bool { (@minimum else 1) > (@maximum else 65_535) }
+
+test "the command drops what a plain model does" (drawn: [Sample; 4], screen: Screen)
     with scenarios {
+  // Many of the caps are refused, so each table is also tried without them.
+  has_caps = each(false, true)
+  samples =
+    drawn.map(sample => Sample { ..sample, maximum: if has_caps { sample.maximum } else { none } })
   var kept: List<Int> = [0, 1, 2, 3], options = "-w {screen}"
   while 1 + kept.sum(at => samples[at].room(screen)) > screen {
     lowest =
@@ -134,11 +140,17 @@ test "the command drops what a plain model does" (samples: [Sample; 4], screen: 
   for at, sample in samples {
     if sample.priority is some(priority) { options.add(" -p {at}={priority}") }
     if sample.minimum is some(minimum) { options.add(" -m {at}={minimum}") }
+    if sample.maximum is some(maximum) { options.add(" --max {at}={maximum}") }
   }
 
   cells = samples.map(sample => "\"a {"x".repeat(sample.word)}\nb\"")
   with_tool(() => {
     outcome = run_command(options, input: "0,1,2,3\n" + cells.join(","))
+    if samples.find_where(sample => sample.is_refused()) is some(at) {
+      expect outcome == failed(2, "--min is above --max for column {at + 1} \"{at}\"")
+      return
+    }
+
     expect outcome.exit_code == if kept.is_empty() { 1 } else { 0 }
     for at in 0..4 {
       expect outcome.stdout.contains("| {at} ") == kept.has(at)

@@ -21,6 +21,10 @@ test "$(grep -o word out | wc -l)" = 1000000
 timeout 20 "$PROGRAM" --width 65535 in > out
 test "$(grep -o word out | wc -l)" = 1000000
 
+# A cap holds there too, and loses none of the cell.
+{ echo note,b; cat in; } | timeout 20 "$PROGRAM" --width 65535 --max note=9 > out
+test "$(grep -c '^[|:] word word [|:] . [|:]$' out)" = 500000
+
 awk 'BEGIN { for (column = 1; column < 20000; column++) printf "a b c,"; print "z" }' > in
 check 65535
 test "$(wc -l < notes)" = $((20000 - 65534 / 4))

@@ -13,6 +13,7 @@ DRAWN_FORMATS = "\u00ad\u0600\u0601\u0602\u0603\u0604\u0605\u06dd\u070f\u0890\u0
 BIDI_CONTROLS = "\u202a\u202b\u202c\u202d\u202e\u2066\u2067\u2068\u2069"
 BLANKS = " \t\r\n\u2028\u2029"
 EMOJI_PARTS = ("REGIONAL INDICATOR SYMBOL", "EMOJI MODIFIER")
+FRAGMENTS = [*"a é山。「-\u0301\u3099\u093e\n\r\t\0\x1b\x9b\u202e\u200b\u200d\ufe0f\u0600\u1112\u1161👍🏽🇯א", "table "]
 NOTED_CATEGORIES = {
     "Mc": "spacing marks",
     "Cf": "format characters",
@@ -90,10 +91,10 @@ def check_doubts(notes, rows, shown, policy):
         assert note.startswith(f"lineup: {words}") and details in note, ascii((note, words, details))
 
 
-def printed_lines(rows, width, policy):
+def printed_lines(rows, width, policy, options):
     source = io.StringIO()
     csv.writer(source, quoting=csv.QUOTE_ALL).writerows(rows)
-    command = [os.environ["PROGRAM"], f"--width={width}", f"--ambiguous={policy}"]
+    command = [os.environ["PROGRAM"], f"--width={width}", f"--ambiguous={policy}", *options]
     run = subprocess.run(command, input=source.getvalue().encode(), capture_output=True, check=True)
     lines = run.stdout.decode().removesuffix("\n").split("\n")
 
@@ -104,9 +105,9 @@ def printed_lines(rows, width, policy):
     return lines, run.stderr.decode()
 
 
-def check_table(rows, width, policy):
-    """Reads the cells back from the table. No cell may have | or : in it."""
-    lines, notes = printed_lines(rows, width, policy)
+def check_table(rows, width, policy, options=()):
+    """Reads the cells back from the table, and returns each shown column's width. No cell may have | or : in it."""
+    lines, notes = printed_lines(rows, width, policy, options)
     shown = [at for at in range(len(rows[0])) if f"dropped column {at + 1} " not in notes]
     dropped_count = len(rows[0]) - len(shown)
     check_doubts(notes.splitlines()[dropped_count:], rows, shown, policy)
@@ -124,18 +125,36 @@ def check_table(rows, width, policy):
         for at, pieces in zip(shown, printed):
             expected = "".join(map(escaped, without_blanks(row[at])))
             assert without_blanks("".join(pieces)) == expected, ascii((row[at], pieces))
+    return {at: len(dashes) - 2 for at, dashes in zip(shown, lines[0].split("+")[1:-1], strict=True)}
 
 
 def check_random_tables():
-    fragments = [*"a é山。「-\u0301\u3099\u093e\n\r\t\0\x1b\x9b\u202e\u200b\u200d\ufe0f\u0600\u1112\u1161👍🏽🇯א", "table "]
     for seed in range(200):
         rng = random.Random(seed)
         columns = rng.randint(1, 6)
         rows = [
-            ["".join(rng.choices(fragments, k=rng.randint(0, 25))) for _ in range(columns)]
+            ["".join(rng.choices(FRAGMENTS, k=rng.randint(0, 25))) for _ in range(columns)]
             for _ in range(rng.randint(1, 5))
         ]
         check_table(rows, rng.randint(24, 100), rng.choice(["narrow", "wide"]))
+
+
+def check_random_caps():
+    """Where no character is wider than the least cap, every cap is kept to."""
+    for seed in range(100):
+        rng = random.Random(seed)
+        fragments, least_cap = rng.choice([(FRAGMENTS, 1), ([*"a é山。-\n", "e\u0301", "table "], 2)])
+        headings = [f"c{at}" for at in range(rng.randint(1, 6))]
+        rows = [headings] + [
+            ["".join(rng.choices(fragments, k=rng.randint(0, 25))) for _ in headings]
+            for _ in range(rng.randint(1, 5))
+        ]
+        caps = {at: rng.randint(least_cap, rng.choice([3, 20])) for at in range(len(headings)) if rng.random() < 0.7}
+        width, policy = rng.randint(24, 100), rng.choice(["narrow", "wide"])
+        widths = check_table(rows, width, policy, [f"--max=c{at}={cap}" for at, cap in caps.items()])
+        assert widths.keys() >= check_table(rows, width, policy).keys(), f"a cap dropped a column, with seed {seed}"
+        if fragments is not FRAGMENTS:
+            assert all(widths[at] <= cap for at, cap in caps.items() if at in widths), (seed, widths, caps)
 
 
 def check_every_character():
@@ -147,4 +166,5 @@ def check_every_character():
 
 
 check_random_tables()
+check_random_caps()
 check_every_character()

@@ -54,7 +54,7 @@ def run(rows, options):
     return printed, result.stderr.decode().splitlines()
 
 
-def check_column(texts, decimal, policy, is_named, spare):
+def check_column(texts, decimal, policy, is_named, spare, cap=None):
     """The column is beside a more important one, on a screen that has `spare` cells to spare for it."""
     numbers = [None] + [number_in(text, decimal) for text in texts[1:]]
     others = [row for row in range(1, len(texts)) if not numbers[row] and texts[row].strip(" \t" + BREAKS)]
@@ -63,9 +63,12 @@ def check_column(texts, decimal, policy, is_named, spare):
     tail = max(tails.values(), default=0)
 
     # No cluster here is wider than the minimum that's asked for.
-    screen = 8 + max(4, max(heads.values(), default=0) + tail) + spare
+    minimum = max(4, max(heads.values(), default=0) + tail)
+    screen = 8 + minimum + spare
     rows = [["x", text] for text in texts]
     options = [f"--width={screen}", f"--min={texts[0]}=4", f"--decimal={decimal}", f"--ambiguous={policy}"]
+    if cap:
+        options.append(f"--max={texts[0]}={cap}")
     printed, notes = run(rows, [*options, f"--number={texts[0]}" if is_named else "--find-numbers"])
     if not is_named and len(heads) <= len(others):
         assert (printed, notes) == run(rows, options), ascii(texts)
@@ -76,6 +79,7 @@ def check_column(texts, decimal, policy, is_named, spare):
         return
 
     column = width(printed[0][0][1], policy)
+    assert not cap or column <= max(cap, minimum), (column, cap, minimum)
     for row, (number, lines) in enumerate(zip(numbers, printed, strict=True)):
         lines = [cells[1] for cells in lines]
         if number:
@@ -103,7 +107,10 @@ def check_random_columns():
         cells = [random_cell(rng) for _ in range(rng.choice([0, 1, 2, 4, 8, 1000]))]
         decimal, policy = rng.choice(["point", "comma"]), rng.choice(["narrow", "wide"])
         heading = rng.choice(["n", "2026", "net amount"])
-        check_column([heading, *cells], decimal, policy, rng.random() < 0.5, rng.choice([-1, 0, 0, 1, 30]))
+        is_named, spare = rng.random() < 0.5, rng.choice([-1, 0, 0, 1, 30])
+        check_column([heading, *cells], decimal, policy, is_named, spare)
+        if seed % 2:
+            check_column([heading, *cells], decimal, policy, is_named, rng.choice([-1, 0, 30]), rng.randint(4, 15))
 
 
 def check_every_numeral():
