@@ -71,8 +71,20 @@ spec fn is_minimum(column: Column, screen: ScreenWidth, width: Int) -> Bool {
   is_wide_enough(column, screen, width) and not is_wide_enough(column, screen, width - 1)
 }
 
+// A column only goes over its cap as far as it has to, to be wrapped at all.
+spec fn keeps_to_cap(column: Column, width: Int) -> Bool {
+  if column.maximum is some(cap) { width <= cap or not has_room(column, width - 1) }
+}
+
+spec fn has_conflict(column: Column) -> Bool {
+  column.minimum is some(asked) and column.maximum is some(cap) and asked > cap
+}
+
 // Returns the leftmost column whose minimum was asked to be above its cap.
 pub fn first_conflict(columns: [Column]) -> Size? {
+  claim if result is some(at) { at < columns.size and has_conflict(columns[at]) }
+  claim every at in 0..(result else columns.size) { not has_conflict(columns[at]) }
+
   columns.find_where(
     column => column.minimum is some(asked) and column.maximum is some(cap) and asked > cap
   )
@@ -83,7 +95,11 @@ pub data TooNarrow { needed: Int }
 
 // Returns the columns to show, in their order. There has to be at least one to choose from.
 pub fn lay_out(columns: [Column], screen: ScreenWidth) -> List<Slot> {
+  proved require every column in columns { not has_conflict(column) }
   claim if succeeds { table_width(result) <= screen }
+  claim if succeeds {
+    every slot in result { keeps_to_cap(columns[slot.column], slot.width) }
+  }
 
   // It shows just the columns that are kept, and none is narrower than its minimum.
   claim if succeeds { follows_needs(result, needs_of(columns, screen), screen) }
@@ -105,7 +121,10 @@ pub fn lay_out(columns: [Column], screen: ScreenWidth) -> List<Slot> {
   var slots = List<Slot>()
   for at, slot in narrowest {
     invariant table_width(slots) == table_width(narrowest[..at]) + extras[..at].sum()
+    invariant every done in slots { keeps_to_cap(columns[done.column], done.width) }
 
+    prove keeps_to_cap(columns[slot.column], slot.width)
+    prove if columns[slot.column].maximum is some(cap) { extras[at] <= max(cap - slot.width, 0) }
     slots.push(Slot { ..slot, width: slot.width + extras[at] })
   }
 
@@ -123,6 +142,7 @@ pub fn needs_of(columns: [Column], screen: ScreenWidth) -> List<Need> {
 
 fn slots_at_minimum(needs: [Need], screen: ScreenWidth) -> List<Slot> {
   claim table_width(result) <= screen and follows_needs(result, needs, screen)
+  claim every slot in result { slot.width == needs[slot.column].minimum }
 
   is_kept = kept_columns(needs, screen)
   var slots = List<Slot>()
@@ -205,6 +225,7 @@ fn widest_run_in(glyphs: [Glyph], starts_run: fn(Role) -> Bool) -> Size {
 
 fn heights(column: Column, minimum: Size, spare: Size) -> sharing.Heights {
   proved require has_room(column, minimum)
+  claim if column.maximum is some(cap) { sharing.is_flat_after(result, max(cap - minimum, 0)) }
 
   // A column is only widened where that saves a line, so it gains nothing from going past its cap.
   max_extra = if column.maximum is some(cap) { min(spare, max(cap - minimum, 0)) } else { spare }

@@ -8,9 +8,16 @@ pub type Heights = List<Staircase>
 // best that it has found after looking at this many cells. That takes a fraction of a second.
 const default_effort = 50_000_000
 
+pub spec fn is_flat_after(cells: Heights, extra: Int) -> Bool {
+  every cell in cells { cell.is_flat_after(extra) }
+}
+
 // Returns how many cells each column gets beyond its minimum.
 pub fn share(columns: [Heights], spare: Size, effort: Size = default_effort) -> List<Size> {
   claim result.size == columns.size and result.sum() <= spare
+
+  // No column is widened past the last width that saves it a line.
+  claim every at, extra in result { extra == 0 or not is_flat_after(columns[at], extra - 1) }
 
   // Squaring favors the tall cells, which are the ones that decide a row's height.
   costs = columns.map(cells => Staircase.sum_of_powers(cells, 2))
@@ -116,6 +123,7 @@ data Offer { column: Size, added: Size, gain_per_cell: F64 }
 fn widened(start: [Size], costs: [Staircase], spare: Size) -> List<Size> {
   proved require start.size == costs.size and start.sum() <= spare
   claim result.size == start.size and result.sum() <= spare
+  claim every at, extra in result { extra == start[at] or not costs[at].is_flat_after(extra - 1) }
 
   var extras = copy start
   while best_offer(extras, costs, spare - extras.sum()) is some(offer) {
@@ -127,6 +135,9 @@ fn widened(start: [Size], costs: [Staircase], spare: Size) -> List<Size> {
 
 fn best_offer(extras: [Size], costs: [Staircase], unused: Size) -> Offer? {
   claim if result is some(offer) { offer.added <= unused }
+  claim if result is some(offer) {
+    not costs[offer.column].is_flat_after(extras[offer.column] + offer.added - 1)
+  }
 
   // No step that there's room for gains more for each cell. The prover can't follow these floats.
   tested claim every column, extra in extras {
