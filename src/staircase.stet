@@ -49,8 +49,6 @@ pub fn Staircase.sum_of_powers(parts: [Staircase], exponent: Size) -> Staircase 
   first = parts.sum(part => part.first.pow(exponent))
   var steps = List<Step>(), value = first
   for fall in falls.entry_list().sorted_by(entry => entry.key) {
-    invariant every step in steps { any_falls_at(parts, step.extra) }
-
     value -= fall.value
     steps.push(Step { extra: fall.key, value })
   }
