@@ -628,3 +628,28 @@ test "the refusal goes by the last values, and safely names the leftmost column"
       == failed(2, `--min is above --max for column 1 "a\x1b b"`)
   })
 }
+
+test "a number with an exponent or Swiss separators isn't cut" with scenarios {
+  input = "value\n1.2345678901234e-07\n1’234’567’890.50\n6E+23 /mol\n.5e3\n12.5\n1e2e3\n"
+  with_tool(() => {
+    outcome = run_command("--find-numbers --max value=12", input: input)
+    expect outcome.exit_code == 0 and outcome.stderr.ends_with("numbers, first in row 6\n")
+    expect outcome.stdout == """
+      +---------------------------------+
+      |                           value |
+      +---------------------------------+
+      |             1.2345678901234e-07 |
+      | 1’234’567’890.50                |
+      |             6E+23 /mol          |
+      |              .5e3               |
+      |            12.5                 |
+      |                           1e2e3 |
+      +---------------------------------+
+
+      """
+    expect run_command("-n a -w 16", input: "a\n1.2345678901234e-07\n")
+      == failed(1, "the most important column needs a width of 23")
+    expect run_command("-n a -w 16", input: "a\n1’234’567’890.50\n")
+      == failed(1, "the most important column needs a width of 20")
+  })
+}
