@@ -30,7 +30,9 @@ spec fn break_trimmed(text: [Char], ruler: Ruler) -> [Char] {
 pub spec fn is_number(text: [Char], whole_end: Int, decimal: DecimalMark, ruler: Ruler) -> Bool {
   any lead_end in 0..=5 {
     any unit_start in text.size - 5..=text.size {
-      has_parts(text, lead_end, whole_end, unit_start, decimal, ruler)
+      any fraction_end in whole_end..=unit_start {
+        has_parts(text, lead_end, whole_end, fraction_end, unit_start, decimal, ruler)
+      }
     }
   }
 }
@@ -39,16 +41,18 @@ pub spec fn has_parts(
   text: [Char],
   lead_end: Int,
   whole_end: Int,
+  fraction_end: Int,
   unit_start: Int,
   decimal: DecimalMark,
   ruler: Ruler,
 ) -> Bool {
-  0 <= lead_end <= whole_end <= unit_start <= text.size
-    and lead_end < unit_start
+  0 <= lead_end <= whole_end <= fraction_end <= unit_start <= text.size
+    and lead_end < fraction_end
     and every char in text { ruler.kind(char) is not :line_break }
     and every at in 0..lead_end { not ruler.is_digit(text[at]) }
     and is_whole_part(text, lead_end, whole_end, decimal, ruler)
-    and (whole_end == unit_start or is_fraction(text, whole_end, unit_start, decimal, ruler))
+    and (whole_end == fraction_end or is_fraction(text, whole_end, fraction_end, decimal, ruler))
+    and (fraction_end == unit_start or is_exponent(text, fraction_end, unit_start, ruler))
     and every at in unit_start..text.size { not ruler.is_digit(text[at]) }
     and not (0 < lead_end < whole_end and is_mark(text[lead_end - 1], decimal))
 }
@@ -82,11 +86,19 @@ spec fn is_fraction(
     and every at in start + 1..end { ruler.is_digit(text[at]) }
 }
 
+spec fn is_exponent(text: [Char], start: Int, end: Int, ruler: Ruler) -> Bool {
+  0 <= start < end - 1 < text.size
+    and text[start] is 'e' | 'E'
+    and not ruler.is_digit(text[start])
+    and (ruler.is_digit(text[start + 1]) or text[start + 1] is '+' | '-' and start + 2 < end)
+    and every at in start + 2..end { ruler.is_digit(text[at]) }
+}
+
 spec fn is_mark(char: Char, decimal: DecimalMark) -> Bool {
   if decimal is :point { char is '.' | '．' } else { char is ',' | '，' }
 }
 
 spec fn is_separator(char: Char, decimal: DecimalMark) -> Bool {
-  char is '.' | '．' | ',' | '，' | '\'' | ' ' | '\t' | '\u{a0}' | '\u{202f}'
+  char is '.' | '．' | ',' | '，' | '\'' | '’' | ' ' | '\t' | '\u{a0}' | '\u{202f}'
     and not is_mark(char, decimal)
 }

@@ -169,7 +169,7 @@ fn whole_part_end(chars: [Char], decimal: DecimalMark, ruler: Ruler) -> Size? {
     }
   }
 
-  prove has_parts(chars, lead_end, mark_at else last + 1, last + 1, decimal, ruler)
+  prove has_parts(chars, lead_end, mark_at else last + 1, last + 1, last + 1, decimal, ruler)
   mark_at else last + 1
 }
 

@@ -12,8 +12,9 @@ from unicodedata import category, east_asian_width
 BREAKS = "\n\r\u2028"
 ACCENT = "\u0301"
 DIGITS = [*"0123456789７٣𝟜"]
-PUNCTUATION = [*"....,,,,．，' \t\u00a0\u202f"]
-SIGNS = [*"-($¥°±円k²  \u200b\u2007\x07", ACCENT, "e" + ACCENT]
+PUNCTUATION = [*"....,,,,．，'’ \t\u00a0\u202f"]
+EXPONENTS = ["e", "E", "e+", "e-", "E-", "e+-", "e−", "ｅ"]
+SIGNS = [*"-+E($¥°±円k²  \u200b\u2007\x07", ACCENT, "e" + ACCENT]
 BLANKS = ["", "", "", "", " ", "\t ", "\n", " \r\n ", "\u2028"]
 
 
@@ -23,9 +24,10 @@ def number_in(text, decimal):
     text = re.sub(f"^[ \t]*(?!{ACCENT})", "", text)
     text = re.sub(f"[ \t]*(\r\n|[{BREAKS}])?[ \t]*\\Z", "", text, count=1)
     affix = f"[^\\d{BREAKS}]{{0,5}}"
-    whole = f"(?<!{mark})\\d(?:[{other}' \t\u00a0\u202f]?\\d)*"
-    with_whole = re.fullmatch(f"({affix}{whole})((?:{mark}\\d+)?{affix})", text)
-    match = with_whole or re.fullmatch(f"({affix})({mark}\\d+{affix})", text)
+    whole = f"(?<!{mark})\\d(?:[{other}'’ \t\u00a0\u202f]?\\d)*"
+    ending = f"(?:[eE][+-]?\\d+)?{affix}"
+    with_whole = re.fullmatch(f"({affix}{whole})((?:{mark}\\d+)?{ending})", text)
+    match = with_whole or re.fullmatch(f"({affix})({mark}\\d+{ending})", text)
     return match and match.groups()
 
 
@@ -96,7 +98,10 @@ def random_cell(rng):
     def some(choices, most):
         return "".join(rng.choices(choices, k=rng.randint(0, rng.choice([1, most]))))
 
-    digits = "".join(some(DIGITS, 4) + rng.choice(DIGITS) + some(PUNCTUATION, 1) for _ in range(rng.randint(0, 3)))
+    def link():
+        return some(PUNCTUATION, 1) + (rng.choice(EXPONENTS) if rng.random() < 0.2 else "")
+
+    digits = "".join(some(DIGITS, 4) + rng.choice(DIGITS) + link() for _ in range(rng.randint(0, 3)))
     signs = SIGNS + PUNCTUATION
     return some(BLANKS, 2) + some(signs, 7) + digits + some(signs, 7) + some(BLANKS, 3)
 
