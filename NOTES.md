@@ -28,7 +28,7 @@
 - A combining mark with no base, as at the start of a cell or after an escape, is shown on a dotted circle, ◌.
 - The direction marks, U+200E, U+200F and U+061C, aren't escaped, since right-to-left text needs them. They're printed as format characters, with a note.
 - A column's default minimum is its longest word, up to 12 cells. For that, only spaces and line breaks end a word, and not a space that has a combining mark on it. On a screen of under 16 cells, its limit of 12 shrinks to what one column can have. It comes down to the column's `--max`, if that's lower, and dropping goes by the lower minimum.
-- A number column's minimum is raised to its widest lead and whole part, plus its widest fraction and unit. That outranks the limit of 12, the smaller one on a narrow screen, `--min` and `--max`.
+- A number column's minimum is raised to its widest lead and whole part, plus its widest fraction, exponent and unit. That outranks the limit of 12, the smaller one on a narrow screen, `--min` and `--max`.
 - A tab is a space in a number too, so it may separate digits. A space that has a combining mark on it is shown, so it counts toward a lead or a unit.
 - An invisible character, such as a zero-width space, counts toward a lead or a unit, and a cell that has one isn't blank. Nor is one that has a no-break or an ideographic space.
 - A column is as wide as its `--min` even if its text is narrower. The table doesn't stretch to fill the screen.

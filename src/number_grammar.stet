@@ -30,31 +30,63 @@ spec fn break_trimmed(text: [Char], ruler: Ruler) -> [Char] {
 pub spec fn is_number(text: [Char], whole_end: Int, decimal: DecimalMark, ruler: Ruler) -> Bool {
   any lead_end in 0..=5 {
     any unit_start in text.size - 5..=text.size {
-      any fraction_end in whole_end..=unit_start {
-        has_parts(text, lead_end, whole_end, fraction_end, unit_start, decimal, ruler)
-      }
+      has_ends(text, lead_end, unit_start, decimal, ruler)
+        and is_numeral(text, lead_end, whole_end, unit_start, decimal, ruler)
     }
+  }
+}
+
+pub spec fn has_ends(
+  text: [Char],
+  lead_end: Int,
+  unit_start: Int,
+  decimal: DecimalMark,
+  ruler: Ruler,
+) -> Bool {
+  0 <= lead_end < unit_start <= text.size
+    and every char in text { ruler.kind(char) is not :line_break }
+    and every at in 0..lead_end { not ruler.is_digit(text[at]) }
+    and every at in unit_start..text.size { not ruler.is_digit(text[at]) }
+    and not (0 < lead_end
+      and is_mark(text[lead_end - 1], decimal)
+      and ruler.is_digit(text[lead_end]))
+}
+
+// What's between the lead and the unit.
+pub spec fn is_numeral(
+  text: [Char],
+  start: Int,
+  whole_end: Int,
+  end: Int,
+  decimal: DecimalMark,
+  ruler: Ruler,
+) -> Bool {
+  claim if result {
+    0 <= start < end <= text.size
+      and ruler.is_digit(text[end - 1])
+      and (ruler.is_digit(text[start])
+        or start + 1 < end and is_mark(text[start], decimal) and ruler.is_digit(text[start + 1]))
+  }
+
+  any fraction_end in whole_end..=end {
+    has_parts(text, start, whole_end, fraction_end, end, decimal, ruler)
   }
 }
 
 pub spec fn has_parts(
   text: [Char],
-  lead_end: Int,
+  start: Int,
   whole_end: Int,
   fraction_end: Int,
-  unit_start: Int,
+  end: Int,
   decimal: DecimalMark,
   ruler: Ruler,
 ) -> Bool {
-  0 <= lead_end <= whole_end <= fraction_end <= unit_start <= text.size
-    and lead_end < fraction_end
-    and every char in text { ruler.kind(char) is not :line_break }
-    and every at in 0..lead_end { not ruler.is_digit(text[at]) }
-    and is_whole_part(text, lead_end, whole_end, decimal, ruler)
+  0 <= start <= whole_end <= fraction_end <= end <= text.size
+    and start < fraction_end
+    and is_whole_part(text, start, whole_end, decimal, ruler)
     and (whole_end == fraction_end or is_fraction(text, whole_end, fraction_end, decimal, ruler))
-    and (fraction_end == unit_start or is_exponent(text, fraction_end, unit_start, ruler))
-    and every at in unit_start..text.size { not ruler.is_digit(text[at]) }
-    and not (0 < lead_end < whole_end and is_mark(text[lead_end - 1], decimal))
+    and (fraction_end == end or is_exponent(text, fraction_end, end, ruler))
 }
 
 spec fn is_whole_part(
@@ -86,7 +118,7 @@ spec fn is_fraction(
     and every at in start + 1..end { ruler.is_digit(text[at]) }
 }
 
-spec fn is_exponent(text: [Char], start: Int, end: Int, ruler: Ruler) -> Bool {
+pub spec fn is_exponent(text: [Char], start: Int, end: Int, ruler: Ruler) -> Bool {
   0 <= start < end - 1 < text.size
     and text[start] is 'e' | 'E'
     and not ruler.is_digit(text[start])

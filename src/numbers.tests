@@ -22,8 +22,24 @@ test "a number has a lead, a whole part, a fraction and a unit" {
 }
 
 test "dates, versions, words and loose separators aren't numbers" {
-  text = each("", " ", ".", "2027-01-04", "1.2.3", "n/a", "1e5", "1,,2", "1, 2", "1,.5", "1.234 5")
+  text = each("", " ", ".", "2027-01-04", "1.2.3", "n/a", "1,,2", "1, 2", "1,.5", "1.234 5")
   expect outline(text) is none
+}
+
+test "U+2019 is a separator, as a straight quote is" {
+  expect outline("1’234'567.50") == "1’234'567|.50"
+  expect outline("1’234,5’", :comma) == "1’234|,5’"
+  expect outline(each("1’’2", "1’.5", "1.2’3")) is none
+}
+
+test "one exponent may follow the whole part or the fraction, and a unit may follow it" {
+  expect outline("1e5") == "1|e5"
+  expect outline("-1,200.5E-07 km/h") == "-1,200|.5E-07 km/h"
+  expect outline(".5e+٣") == "|.5e+٣"
+  expect outline("1,5e123456", :comma) == "1|,5e123456"
+  expect outline("e5e+") == "e5|e+"
+  expect outline(each("1e2e3", "1.e3", "1 e3", "1,e3", "1e 3", "1e+-3", "1e2.5", "1e2,000")) is none
+  expect outline(each("1e−3", "1ｅ3", "1e3uvwxyz")) is none
 }
 
 test "a decimal mark only begins a fraction if a digit is right after it" {
