@@ -653,3 +653,32 @@ test "a number with an exponent or Swiss separators isn't cut" with scenarios {
       == failed(1, "the most important column needs a width of 20")
   })
 }
+
+test "a word isn't cut if its cap and the screen have room for it" with scenarios {
+  expected = """
+    +----+------------------------+
+    | id | note                   |
+    +----+------------------------+
+    | 1  | taro.yamada@example.jp |
+    :    : is late                :
+    +----+------------------------+
+
+    """
+  with_tool(() => {
+    for options in ["-w 200 --max note=25", "-w 38"] {
+      expect run_command(options, input: "id,note\n1,taro.yamada@example.jp is late\n")
+        == CommandResult { stdout: expected }
+    }
+  })
+}
+
+test "the most important column's words are kept whole first, or else the leftmost's"
+    with scenarios {
+  input = "email,site\nzoe.m@example.org is late,docs.example.co.jp is down\n"
+  with_tool(() => {
+    expect rows_for("-w 38", input)
+      == ["| zoe.m@example.org | docs.example. |", ": is late           : co.jp is down :"]
+    expect rows_for("-w 38 -p site=1", input)
+      == ["| zoe.m@example | docs.example.co.jp |", ": .org is late  : is down            :"]
+  })
+}
