@@ -109,6 +109,23 @@ pub spec fn clusters_fit(glyphs: [Glyph], width: Int) -> Bool {
   }
 }
 
+// Whether a line may break at both ends of these glyphs, and nowhere between.
+pub spec fn is_word(glyphs: [Glyph], start: Int, end: Int) -> Bool {
+  0 <= start < end <= glyphs.size
+    and glyphs[start].role is :word_start
+    and every at in start + 1..end { glyphs[at].role is :letter | :mark | :joined }
+    and (end == glyphs.size or glyphs[end].role is :word_start | :space | :line_break)
+}
+
+// Whether each word either fits in `width`, or is too wide even for `limit`.
+pub spec fn fits_words_up_to(glyphs: [Glyph], width: Int, limit: Int) -> Bool {
+  every end in 0..=glyphs.size {
+    every start in 0..end {
+      if is_word(glyphs, start, end) { not width < total_width(glyphs[start..end]) <= limit }
+    }
+  }
+}
+
 pub spec fn shapes_of(glyphs: [Glyph]) -> [Shape] { glyphs.map(glyph => shape_of(glyph)) }
 
 spec fn shape_of(glyph: Glyph) -> Shape {

@@ -1,5 +1,5 @@
 // Chooses which columns to show, and how wide each one is.
-import ./cell { Cell, Glyph, Role, clusters_fit, width_of }
+import ./cell { Cell, Glyph, Role, clusters_fit, fits_words_up_to, width_of }
 import ./dropping { Need, ScreenWidth, column_frame, kept_columns, room_for, table_frame }
 import ./line_counts { line_counts }
 import ./numbers { Numbers }
@@ -76,6 +76,12 @@ spec fn keeps_to_cap(column: Column, width: Int) -> Bool {
   if column.maximum is some(cap) { width <= cap or not has_room(column, width - 1) }
 }
 
+// A word is only wider than its column if its cap, or the screen's `unused` width, can't hold it.
+spec fn cuts_only_what_it_must(column: Column, width: Int, unused: Int) -> Bool {
+  limit = if column.maximum is some(cap) { min(cap, width + unused) } else { width + unused }
+  every cell in column.cells { fits_words_up_to(cell.glyphs, width, limit) }
+}
+
 spec fn has_conflict(column: Column) -> Bool {
   column.minimum is some(asked) and column.maximum is some(cap) and asked > cap
 }
@@ -99,6 +105,12 @@ pub fn lay_out(columns: [Column], screen: ScreenWidth) -> List<Slot> {
   claim if succeeds { table_width(result) <= screen }
   claim if succeeds {
     every slot in result { keeps_to_cap(columns[slot.column], slot.width) }
+  }
+
+  claim if succeeds {
+    every slot in result {
+      cuts_only_what_it_must(columns[slot.column], slot.width, screen - table_width(result))
+    }
   }
 
   // It shows just the columns that are kept, and none is narrower than its minimum.

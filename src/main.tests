@@ -682,3 +682,36 @@ test "the most important column's words are kept whole first, or else the leftmo
       == ["| zoe.m@example | docs.example.co.jp |", ": .org is late  : is down            :"]
   })
 }
+
+type WordLength = Int where 1 <= it <= 24
+data Prose { words: [WordLength; 3], priority: Rank, maximum: WordLength? }
+
+test "a word is printed whole if its cap and the unused width can hold it" (
+  drawn: [Prose; 3],
+  screen: Screen,
+) with scenarios {
+  // Each word repeats a letter of its own.
+  words = List.filled_by(3, at => List.filled_by(3, number => {
+    "{Char("abcdefghi"[3 * at + number])}".repeat(drawn[at].words[number])
+  }))
+
+  var options = "-w {screen + 20}"
+  for at, prose in drawn {
+    options.add(" -p {at}={prose.priority}")
+    if prose.maximum is some(maximum) { options.add(" --max {at}={maximum}") }
+  }
+
+  with_tool(() => {
+    outcome = run_command(options, input: "0,1,2\n" + words.map(cell => cell.join(" ")).join(","))
+    lines = outcome.stdout.lines()
+    unused = screen + 20 - lines[0].size
+    for heading in lines[1].trim_chars("|").split('|') {
+      at = heading.trim().to_int() else panic("a heading is its column's position")
+      for word in words[at] {
+        if word.size <= min(heading.size - 2 + unused, drawn[at].maximum else word.size) {
+          expect outcome.stdout.contains(word)
+        }
+      }
+    }
+  })
+}
