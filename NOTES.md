@@ -15,6 +15,8 @@
 9. A number in a number column is never cut or wrapped. It's printed whole on one line, or its column isn't shown and I'm told.
 10. The whole parts of a column's numbers all end at the same place on the screen, under either width policy.
 11. Capping a column loses none of its text.
+12. A word is cut only if its column's cap, or the width left on the screen, can't hold it.
+13. Widening a column to keep a word whole never drops a column, and never makes the table taller.
 
 ## Other rules
 - A blank line in the input is skipped. A row with more or fewer cells than the headings is refused, and so is empty input.

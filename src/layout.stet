@@ -1,10 +1,11 @@
 // Chooses which columns to show, and how wide each one is.
-import ./cell { Cell, Glyph, Role, clusters_fit, fits_words_up_to, width_of }
+import ./cell { Cell, Glyph, Role, clusters_fit, width_of }
 import ./dropping { Need, ScreenWidth, column_frame, kept_columns, room_for, table_frame }
 import ./line_counts { line_counts }
 import ./numbers { Numbers }
 import ./sharing
 import ./staircase { Staircase }
+import ./widening { cuts_only_what_it_must, widened_for_words }
 
 // By default a column has room for its longest word, unless that's wider than this. Only blanks end
 // a word here, so that a short Japanese name isn't stacked a character to a line.
@@ -76,12 +77,6 @@ spec fn keeps_to_cap(column: Column, width: Int) -> Bool {
   if column.maximum is some(cap) { width <= cap or not has_room(column, width - 1) }
 }
 
-// A word is only wider than its column if its cap, or the screen's `unused` width, can't hold it.
-spec fn cuts_only_what_it_must(column: Column, width: Int, unused: Int) -> Bool {
-  limit = if column.maximum is some(cap) { min(cap, width + unused) } else { width + unused }
-  every cell in column.cells { fits_words_up_to(cell.glyphs, width, limit) }
-}
-
 spec fn has_conflict(column: Column) -> Bool {
   column.minimum is some(asked) and column.maximum is some(cap) and asked > cap
 }
@@ -140,7 +135,7 @@ pub fn lay_out(columns: [Column], screen: ScreenWidth) -> List<Slot> {
     slots.push(Slot { ..slot, width: slot.width + extras[at] })
   }
 
-  slots
+  widened_for_words(columns, slots, screen)
 }
 
 pub fn needs_of(columns: [Column], screen: ScreenWidth) -> List<Need> {
@@ -239,7 +234,8 @@ fn heights(column: Column, minimum: Size, spare: Size) -> sharing.Heights {
   proved require has_room(column, minimum)
   claim if column.maximum is some(cap) { sharing.is_flat_after(result, max(cap - minimum, 0)) }
 
-  // A column is only widened where that saves a line, so it gains nothing from going past its cap.
+  // Sharing only widens a column where that saves a line, so it gains nothing from going past its
+  // cap.
   max_extra = if column.maximum is some(cap) { min(spare, max(cap - minimum, 0)) } else { spare }
   column.cells.map(cell => {
     useful_extra = min(max_extra, max(width_of(cell.glyphs) - minimum, 0))

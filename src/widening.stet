@@ -1,0 +1,122 @@
+// Gives the width that's left on the screen to the columns whose words would be cut.
+import ./cell { Cell, Glyph, fits_words_up_to, is_word, total_width }
+import ./dropping { ScreenWidth, column_frame, table_frame }
+import ./layout { Column, Slot, table_width }
+
+// A word is only wider than its column if its cap, or the screen's `unused` width, can't hold it.
+pub spec fn cuts_only_what_it_must(column: Column, width: Int, unused: Int) -> Bool {
+  limit = if column.maximum is some(cap) { min(cap, width + unused) } else { width + unused }
+  every cell in column.cells { fits_words_up_to(cell.glyphs, width, limit) }
+}
+
+spec fn has_word_of(glyphs: [Glyph], width: Int) -> Bool {
+  any end in 0..=glyphs.size {
+    any start in 0..end {
+      is_word(glyphs, start, end) and total_width(glyphs[start..end]) == width
+    }
+  }
+}
+
+// Whether the column is just as wide as one of its words, and within its cap.
+spec fn is_wide_as_a_word(column: Column, width: Int) -> Bool {
+  width <= (column.maximum else width)
+    and any cell in column.cells { has_word_of(cell.glyphs, width) }
+}
+
+pub fn widened_for_words(columns: [Column], slots: [Slot], screen: ScreenWidth) -> List<Slot> {
+  proved require table_width(slots) <= screen
+  proved require every slot in slots { slot.column < columns.size }
+  claim result.size == slots.size and table_width(result) <= screen
+
+  // No column is dropped or narrowed, and none is widened further than a word needs.
+  claim every at, slot in result {
+    slot.column == slots[at].column
+      and slot.width >= slots[at].width
+      and (slot.width == slots[at].width or is_wide_as_a_word(columns[slot.column], slot.width))
+  }
+
+  claim every slot in result {
+    cuts_only_what_it_must(columns[slot.column], slot.width, screen - table_width(result))
+  }
+
+  var widened = copy slots
+  var unused = screen - table_frame - slots.sum(slot => slot.width + column_frame)
+  order = most_important_first(columns, slots)
+  for turn, at in order {
+    invariant widened.size == slots.size and 0 <= unused == screen - table_width(widened)
+    invariant every place, slot in widened {
+      slot.column == slots[place].column
+        and slot.width >= slots[place].width
+        and (slot.width == slots[place].width
+          or is_wide_as_a_word(columns[slot.column], slot.width))
+    }
+
+    invariant every done in order[..turn] {
+      cuts_only_what_it_must(columns[widened[done].column], widened[done].width, unused)
+    }
+
+    width = width_for_words(columns[widened[at].column], widened[at].width, unused)
+    unused -= width - widened[at].width
+    widened[at].width = width
+  }
+
+  widened
+}
+
+// Returns the slots' positions. Of equals, the leftmost comes first.
+fn most_important_first(columns: [Column], slots: [Slot]) -> List<Size> {
+  claim every at in result { at < slots.size }
+  claim every at in 0..slots.size { result.has(at) }
+
+  positions: List<Size> = List.filled_by(slots.size, at => at)
+  positions.sorted_by(at => (columns[slots[at].column].priority, -at)).reversed()
+}
+
+fn width_for_words(column: Column, width: Size, unused: Size) -> Size {
+  claim width <= result <= width + unused
+  claim result == width or is_wide_as_a_word(column, result)
+  claim cuts_only_what_it_must(column, result, width + unused - result)
+
+  limit = min(width + unused, column.maximum else width + unused)
+  if limit <= width { return width }
+
+  var widest = width
+  for cell in column.cells { widest = max(widest, widest_word_up_to(cell, limit)) }
+  widest
+}
+
+fn widest_word_up_to(cell: Cell, limit: Size) -> Size {
+  claim result <= limit and fits_words_up_to(cell.glyphs, result, limit)
+  claim result == 0 or has_word_of(cell.glyphs, result)
+
+  glyphs = cell.glyphs[..]
+  var widest = 0, word = 0
+  spec var word_start = 0
+  for at, glyph in glyphs {
+    invariant 0 <= word_start <= at and word == total_width(glyphs[word_start..at])
+    invariant word_start == at or glyphs[word_start].role is :word_start
+    invariant word_start < at or at == 0 or glyphs[at - 1].role.is_blank
+    invariant every inside in word_start + 1..at {
+      glyphs[inside].role is :letter | :mark | :joined
+    }
+
+    invariant widest == 0 or has_word_of(glyphs, widest)
+    invariant every end in 0..at {
+      every start in 0..end {
+        if is_word(glyphs, start, end) { not widest < total_width(glyphs[start..end]) <= limit }
+      }
+    }
+
+    if glyph.role is :word_start | :space | :line_break {
+      prove word_start == at or is_word(glyphs, word_start, at)
+      if word <= limit { widest = max(widest, word) }
+      word = 0
+      spec word_start = if glyph.role.is_blank { at + 1 } else { at }
+    }
+
+    if not glyph.role.is_blank { word += glyph.width }
+  }
+
+  prove word_start == glyphs.size or is_word(glyphs, word_start, glyphs.size)
+  if word <= limit { max(widest, word) } else { widest }
+}
