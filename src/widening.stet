@@ -1,7 +1,8 @@
 // Gives the width that's left on the screen to the columns whose words would be cut.
 import ./cell { Cell, Glyph, fits_words_up_to, is_word, total_width }
 import ./dropping { ScreenWidth, column_frame, table_frame }
-import ./layout { Column, Slot, table_width }
+import ./layout { Column, Slot, can_wrap, table_width }
+import ./wrapping { wider_is_no_taller, wrap }
 
 // A word is only wider than its column if its cap, or the screen's `unused` width, can't hold it.
 pub spec fn cuts_only_what_it_must(column: Column, width: Int, unused: Int) -> Bool {
@@ -24,8 +25,7 @@ spec fn is_wide_as_a_word(column: Column, width: Int) -> Bool {
 }
 
 pub fn widened_for_words(columns: [Column], slots: [Slot], screen: ScreenWidth) -> List<Slot> {
-  proved require table_width(slots) <= screen
-  proved require every slot in slots { slot.column < columns.size }
+  proved require table_width(slots) <= screen and can_wrap(columns, slots)
   claim result.size == slots.size and table_width(result) <= screen
 
   // No column is dropped or narrowed, and none is widened further than a word needs.
@@ -37,6 +37,15 @@ pub fn widened_for_words(columns: [Column], slots: [Slot], screen: ScreenWidth) 
 
   claim every slot in result {
     cuts_only_what_it_must(columns[slot.column], slot.width, screen - table_width(result))
+  }
+
+  // No cell takes more lines than it did, so the table is no taller.
+  claim every at, slot in result {
+    every cell in columns[slot.column].cells {
+      wrap(cell, slot.width).size <= wrap(cell, slots[at].width).size
+    }
+  } by {
+    wider_is_no_taller(cell, slots[at].width, slot.width)
   }
 
   var widened = copy slots

@@ -1,5 +1,6 @@
 // Breaks a cell into lines.
 import ./cell { Cell, Glyph, clusters_fit, has_every_base, total_width, width_of }
+import ./full_lines { after_blanks, after_lines, can_reach, longest_line, stays_ahead }
 
 pub spec fn without_blanks(glyphs: [Glyph]) -> [Glyph] {
   glyphs.filter(glyph => not glyph.role.is_blank)
@@ -32,7 +33,7 @@ spec fn are_pieces_of(lines: [[Glyph]], glyphs: [Glyph], count: Int, width: Int)
   }
 }
 
-spec fn is_between_clusters(glyphs: [Glyph], at: Int) -> Bool {
+pub spec fn is_between_clusters(glyphs: [Glyph], at: Int) -> Bool {
   at == glyphs.size or 0 <= at < glyphs.size and not glyphs[at].role.is_attached
 }
 
@@ -56,16 +57,23 @@ pub fn wrap(cell: Cell, width: Size) -> List<[Glyph]> {
   // A mark still follows the same base, and on the same line.
   claim every line in result { has_every_base(line) }
 
+  // It takes no more lines than it needs.
+  claim after_lines(cell.glyphs, result.size, width) == cell.glyphs.size
+  claim every count in 0..result.size { after_lines(cell.glyphs, count, width) < cell.glyphs.size }
+
   glyphs = cell.glyphs[..]
   var lines = List<[Glyph]>(), start = skip_spaces(glyphs, 0)
   while start < glyphs.size {
     decreases glyphs.size - start
     invariant lines.flat_map(line => without_blanks(line)) == without_blanks(glyphs[..start])
+    invariant start == after_lines(glyphs, lines.size, width)
+    invariant every count in 0..lines.size { after_lines(glyphs, count, width) < glyphs.size }
 
     // A line ends between clusters, and skipping blanks can't lead into one, as no blank is a base.
     invariant is_between_clusters(glyphs, start)
 
     end = line_end(glyphs, start, width)
+    prove end == longest_line(glyphs, start, width, glyphs.size)
     lines.push(glyphs[start..end])
     next = next_line_start(glyphs, end)
     if next == start { panic("a column has room for its widest cluster") }
@@ -73,6 +81,13 @@ pub fn wrap(cell: Cell, width: Size) -> List<[Glyph]> {
   }
 
   lines
+}
+
+pub proof fn wider_is_no_taller(cell: Cell, narrow: Size, wide: Size) {
+  require narrow <= wide and clusters_fit(cell.glyphs, narrow)
+  claim wrap(cell, wide).size <= wrap(cell, narrow).size
+
+  stays_ahead(cell.glyphs, wrap(cell, narrow).size, narrow, wide)
 }
 
 fn line_end(glyphs: [Glyph], start: Size, width: Size) -> Size {
@@ -86,6 +101,10 @@ fn line_end(glyphs: [Glyph], start: Size, width: Size) -> Size {
 
   claim may_be_line(glyphs, start, result, width)
 
+  // It's the longest line that there could be.
+  claim can_reach(glyphs, start, result, width)
+  claim every end in result + 1..=glyphs.size { not can_reach(glyphs, start, end, width) }
+
   var used = 0, cluster_start = start, word_end = start
   for at in start..glyphs.size {
     invariant used == width_of(glyphs[start..at]) and used <= width
@@ -95,6 +114,9 @@ fn line_end(glyphs: [Glyph], start: Size, width: Size) -> Size {
     invariant word_end == start or glyphs[word_end].role is :word_start | :space
     invariant word_end > start
       or every passed in start + 1..at { glyphs[passed].role is :letter | :mark | :joined }
+    invariant every passed in word_end + 1..at { glyphs[passed].role is :letter | :mark | :joined }
+    invariant word_end > start
+      or every passed in cluster_start + 1..at { glyphs[passed].role.is_attached }
 
     match glyphs[at].role {
       :line_break => return at
@@ -119,6 +141,7 @@ fn next_line_start(glyphs: [Glyph], end: Size) -> Size {
   claim end <= result <= glyphs.size and every at in end..result { glyphs[at].role.is_blank }
   claim if end < glyphs.size and glyphs[end].role.is_blank { result > end }
   claim result == glyphs.size or glyphs[result].role is not :space
+  claim result == after_blanks(glyphs, end, 1)
 
   at = skip_spaces(glyphs, end)
   if at < glyphs.size and glyphs[at].role is :line_break { skip_spaces(glyphs, at + 1) } else { at }
@@ -127,6 +150,8 @@ fn next_line_start(glyphs: [Glyph], end: Size) -> Size {
 fn skip_spaces(glyphs: [Glyph], start: Size) -> Size {
   require start <= glyphs.size
   claim start <= result <= glyphs.size and every at in start..result { glyphs[at].role.is_blank }
+  claim result == after_blanks(glyphs, start, 0)
+  claim after_blanks(glyphs, result, 1) == after_blanks(glyphs, start, 1)
 
   var at = start
   while at < glyphs.size and glyphs[at].role is :space { at += 1 }
