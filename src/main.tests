@@ -715,3 +715,28 @@ test "a word is printed whole if its cap and the unused width can hold it" (
     }
   })
 }
+
+test "a Thai leading vowel begins the line that its consonant is on" with scenarios {
+  with_tool(() => {
+    expect rows_for("-w 16", "note\nจัดส่งสินค้าไปที่เชียงใหม่\n")
+      == ["| จัดส่งสินค้าไปที่  |", ": เชียงใหม่      :"]
+  })
+}
+
+test "a conjunct, or a consonant and its vowel, isn't split" with scenarios {
+  with_tool(() => {
+    expect rows_for("--max a=2", "a\nಕನ್ನಡ\nราคา\nสบาย\nລາວໄປ\n") == [
+      "| ಕ  |",
+      ": ನ್ನ :",
+      ": ಡ  :",
+      "| รา |",
+      ": คา :",
+      "| ส  |",
+      ": บา :",
+      ": ย  :",
+      "| ລາ |",
+      ": ວ  :",
+      ": ໄປ :",
+    ]
+  })
+}
