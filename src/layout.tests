@@ -1,3 +1,4 @@
+import ./cell { text_of }
 import ./samples { Fragment, cell_of, number_column, text_from }
 import ./wrapping { wrap }
 
@@ -180,4 +181,27 @@ test "no other widths within the caps make a small table shorter" (
   slots = lay_out(columns, left + right + spare + 7)
   expect slots[0].width <= widest_left and slots[1].width <= widest_right
   expect table_height(columns, slots[0].width, slots[1].width) == least
+}
+
+table Syllable | text: Str {
+  leading      | "เช"
+  following    | "ค้า"
+  both         | "เข้า"
+  lao          | "ໄປ"
+  lao_both     | "ເຈົ້າ"
+  kannada      | "ನ್ನ"
+  tamil        | "க்கு"
+  khmer        | "ស្ត្រ"
+}
+
+test "a syllable is on one line at any width that its column can have" (
+  before: List<Fragment>,
+  syllable: Syllable,
+  after: List<Fragment>,
+) {
+  column = column_of([text_from(before) + syllable.text + text_from(after)], minimum: 1)
+  narrowest = minimum_width(column, 80)
+  for width in narrowest..narrowest + 10 {
+    expect wrap(column.cells[0], width).any(line => text_of(line).contains(syllable.text))
+  }
 }

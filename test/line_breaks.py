@@ -4,13 +4,22 @@ import csv
 import io
 import os
 import random
+import re
 import subprocess
-from unicodedata import category, east_asian_width
+import sys
+from unicodedata import category, combining, east_asian_width
 
 NO_BREAKS = "\u00a0\u2007\u202f\u2011\u2060\ufeff"
-ACCENT = "\u0301"
+MARKS = "\u0301\u0e48\u0ccd"
 VISIBLE = 'aab7--–－山田。ー「("\u00a0\u2007\u202f\u2011'
-INVISIBLE = "\u2060\ufeff\u200b" + ACCENT
+INVISIBLE = "\u2060\ufeff\u200b" + MARKS
+SYLLABLE_PARTS = "เໄกລาະನ"
+
+CHARS = [chr(code) for code in range(sys.maxunicode + 1)]
+VIRAMAS = [char for char in CHARS if combining(char) == 9]
+CONSONANTS = "".join(char for char in re.findall("[ก-ฮກ-ຮໜ-ໟ]", "".join(CHARS)) if category(char) == "Lo")
+LEADING_VOWELS = "เแโใไເແໂໃໄ"
+FOLLOWING_VOWELS = "ะาำະາຳ"
 
 
 def width(text):
@@ -21,13 +30,31 @@ def is_letter(char):
     return category(char).startswith("L")
 
 
+def is_attached(before, char):
+    return (
+        char in INVISIBLE
+        or before[-1] in LEADING_VOWELS and char in CONSONANTS
+        or before.rstrip(MARKS)[-1] in CONSONANTS and char in FOLLOWING_VOWELS
+        or combining(before[-1]) == 9 and is_letter(char)
+    )
+
+
+def clusters_of(word):
+    clusters = []
+    for char in word:
+        if not (clusters and is_attached(clusters[-1], char)):
+            clusters.append("")
+        clusters[-1] += char
+    return clusters
+
+
 def may_break(word, char):
     """The word is all that has come since the last place where a line could break."""
-    if char in INVISIBLE:
+    if is_attached(word, char):
         return False
     if word.endswith("\u200b"):
         return True
-    if char in NO_BREAKS or word.rstrip(ACCENT)[-1] in NO_BREAKS:
+    if char in NO_BREAKS or word.rstrip(MARKS)[-1] in NO_BREAKS:
         return False
     has_letter_or_digit = any(is_letter(earlier) or earlier.isdecimal() for earlier in word)
     if category(word[-1]) == "Pd" and is_letter(char) and has_letter_or_digit:
@@ -56,17 +83,17 @@ def wrapped(text, column):
             lines[-1] += word
             continue
         lines.append("")
-        for char in word.lstrip(" "):
-            if width(lines[-1] + char) > column:
+        for cluster in clusters_of(word.lstrip(" ")):
+            if width(lines[-1] + cluster) > column:
                 lines.append("")
-            lines[-1] += char
+            lines[-1] += cluster
     return lines
 
 
 def printed(texts, column):
     source = io.StringIO()
     csv.writer(source, quoting=csv.QUOTE_ALL).writerows([text] for text in ["h", *texts])
-    command = [os.environ["PROGRAM"], f"--width={column + 4}", f"--min=h={column}"]
+    command = [os.environ["PROGRAM"], f"--min=h={column}", f"--max=h={column}"]
     run = subprocess.run(command, input=source.getvalue().encode(), capture_output=True, check=True)
     cells = []
     for line in run.stdout.decode().splitlines()[3:-1]:
@@ -76,12 +103,33 @@ def printed(texts, column):
     return cells
 
 
-def random_run(rng):
-    return rng.choice(VISIBLE) + "".join(rng.choices(VISIBLE + INVISIBLE, k=rng.randint(0, 12)))
+def random_text(rng):
+    visible = rng.choice([VISIBLE, VISIBLE + SYLLABLE_PARTS * 3])
+    return " ".join(
+        rng.choice(visible) + "".join(rng.choices(visible + INVISIBLE, k=rng.randint(0, 12)))
+        for _ in range(rng.randint(1, 3))
+    )
 
 
-for column in range(2, 14):
-    rng = random.Random(column)
-    texts = [" ".join(random_run(rng) for _ in range(rng.randint(1, 3))) for _ in range(2000)]
-    for text, lines in zip(texts, printed(texts, column), strict=True):
-        assert lines == wrapped(text, column), ascii((text, column, lines))
+def check_random_texts():
+    for column in range(2, 14):
+        rng = random.Random(column)
+        texts = [random_text(rng) for _ in range(4000)]
+
+        # A wider cluster would raise the column's width.
+        texts = [text for text in texts if max(map(width, clusters_of(text))) <= column]
+        for text, lines in zip(texts, printed(texts, column), strict=True):
+            assert lines == wrapped(text, column), ascii((text, column, lines))
+
+
+def check_every_syllable():
+    """Each raises a cap of 1 to its own width, so that it fills a line."""
+    with_leading = [vowel + consonant for vowel in LEADING_VOWELS for consonant in CONSONANTS]
+    with_following = [f"{consonant}\u0e48{vowel}" for vowel in FOLLOWING_VOWELS for consonant in CONSONANTS]
+    for syllables in [with_leading, with_following, *([f"ನ{virama}ನ"] for virama in VIRAMAS)]:
+        cells = printed([f"x{syllable}x" for syllable in syllables], 1)
+        assert cells == [["x", syllable, "x"] for syllable in syllables], ascii(cells[0])
+
+
+check_random_texts()
+check_every_syllable()
