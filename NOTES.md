@@ -26,7 +26,8 @@
 - A line may break at a space, after a zero-width space that follows something visible, or beside a wide character unless that would strand punctuation. A word is cut, with no hyphen, only if it's wider than its column. An invisible character between spaces is a word too, and may get a line to itself, since no text may be lost.
 - A line may also break after a hyphen or a dash if a letter follows it, and a letter or a digit has come since the last place where the line could break. Those of an escape such as `\x1b` don't count. So an option that's joined to the word before it, as in `は"-v"` or by a no-break space, may break at its hyphens.
 - What no-break characters hold together is one word. They hold through an invisible character, such as a direction mark, but not through a zero-width space. A zero-width space only ends a word if no mark or other invisible character, such as a word joiner, is right after it.
-- An emoji sequence, a flag, a syllable and an escape are never split, so a minimum width is raised to hold the widest one, even if the user set it, and even above `--max`.
+- An emoji sequence, a flag, a Korean syllable and an escape are never split, and nor are the three groups of letters that README.md lists, such as a Thai leading vowel and its consonant. So a minimum width is raised to hold the widest one, even if the user set it, and even above `--max`.
+- In those groups, the consonants are U+0E01 to 0E2E, and the letters in U+0E81 to 0EAE and 0EDC to 0EDF. Apart from a consonant's marks, anything that comes between two letters ends the group, even an invisible character.
 - A combining mark with no base, as at the start of a cell or after an escape, is shown on a dotted circle, ◌.
 - The direction marks, U+200E, U+200F and U+061C, aren't escaped, since right-to-left text needs them. They're printed as format characters, with a note.
 - A column's default minimum is its longest word, up to 12 cells. For that, only spaces and line breaks end a word, and not a space that has a combining mark on it. On a screen of under 16 cells, its limit of 12 shrinks to what one column can have. It comes down to the column's `--max`, if that's lower, and dropping goes by the lower minimum.

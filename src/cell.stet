@@ -2,6 +2,7 @@
 import unicode
 import ./appearance { Shape, appearance, ends_in_base, ends_in_word, escape, shapes_for }
 import ./ruler { CharWidth, Measure, Ruler, acts_on_terminal, dotted_circle }
+import ./syllables { Syllable }
 
 // What a glyph means for wrapping. A cluster is a base and the glyphs that are attached to it.
 pub table Role | is_attached: Bool | is_blank: Bool {
@@ -202,6 +203,7 @@ type Builder {
   follows_cr: Bool = false,
   holds_next: Bool = false,  // after a no-break character, and any marks or invisible ones on it
   has_letter_or_digit: Bool = false,  // in the word so far, not counting those of an escape
+  syllable: Syllable = Syllable {},
 }
   claim has_every_base(@glyphs)
   claim has_whole_words(@glyphs)
@@ -246,6 +248,10 @@ fn Builder.add(edit self, char: Char, continues_grapheme: Bool, ruler: Ruler) {
       @start_cluster(char, measure)
       @base = none
     }
+    :ordinary | :opening | :closing | :dash if @syllable.continues_with(char) and @can_attach() => {
+      @glyphs.push(joined)
+      @base = measure
+    }
     :ordinary | :opening | :closing | :dash if continues_grapheme and @can_attach() => {
       @glyphs.push(joined)
       if @base is none { @base = measure }
@@ -254,6 +260,7 @@ fn Builder.add(edit self, char: Char, continues_grapheme: Bool, ruler: Ruler) {
   }
 
   @follows_cr = char == '\r'
+  @syllable.add(char, measure)
   passes_hold_on = measure.kind is :mark or measure.kind is :invisible and char != '\u{200b}'
   @holds_next = holds_neighbors(char) or @holds_next and passes_hold_on
   @has_letter_or_digit =

@@ -102,6 +102,18 @@ test "a cluster ends where the next character that a reader sees begins" {
   expect outline("🇯🇵🇫🇷ｶﾞｷﾞa") == "/🇯🇵·🇫🇷·ｶﾞ·ｷﾞ·a"
 }
 
+test "a leading vowel, a consonant, its marks and one following vowel are one cluster" {
+  expect outline("เเข้าะเa") == "/เ·เข้า·ะ·เ·a"
+  expect outline("เ\u{e48}กaา") == "/เ\u{e48}·ก·a·า"
+  expect outline("เ\u{200b}ก\u{200b}า") == "/เ\u{200b}/ก\u{200b}/า"
+}
+
+test "a virama only takes a letter that's right after it" {
+  expect outline("ಸ್ತ್ರ") == "/ಸ್ತ್ರ"
+  expect outline("ನ್1ನ್\u{200c}ನ್ ನ್\x07") == "/ನ್·1·ನ್\u{200c}·ನ್_/ನ್·\\x07"
+  expect outline("山\u{ccd}ab\u{ccd}山c") == "/山\u{ccd}a·b\u{ccd}山/c"
+}
+
 test "CR LF is the only pair of line breaks that counts as one" {
   expect outline("a\n\rb\r\r\nc\r\u{2028}d") == "/a$$/b$$/c$$/d"
 }

@@ -37,6 +37,10 @@ pub table Fragment | text: Str {
   word_joiner      | "\u{2060}"
   skin_tone        | "🏽"
   emoji            | "👩"
+  leading_vowel    | "เ"
+  consonant        | "ก"
+  following_vowel  | "า"
+  virama           | "\u{ccd}"
 }
 
 pub fn text_from(fragments: [Fragment]) -> Text {

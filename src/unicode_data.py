@@ -21,6 +21,7 @@ def describe(chars: list[str]) -> list[Properties]:
             category=Category(unicodedata.category(char).lower()),
             width_class=WIDTH_CLASSES[unicodedata.east_asian_width(char)],
             direction=DIRECTIONS.get(unicodedata.bidirectional(char), Direction.other),
+            combining_class=unicodedata.combining(char),
         )
         for char in chars
     ]

@@ -40,7 +40,12 @@ pub type WidthClass = narrow | halfwidth | neutral | ambiguous | wide | fullwidt
 // What matters here of the bidirectional classes.
 pub type Direction = right_to_left | other
 
-pub data Properties { category: Category, width_class: WidthClass, direction: Direction }
+pub data Properties {
+  category: Category,
+  width_class: WidthClass,
+  direction: Direction,
+  combining_class: u8,
+}
 
 pub port UnicodeData {
   // Returns the properties of each character, in the same order.

@@ -35,7 +35,11 @@ test "line breaks are kept, and spaces at the start of a line aren't" {
 
 // No cluster is wider than an escape and everything that takes room when it's attached.
 fn narrowest_for(fragments: [Fragment]) -> Size {
-  6 + fragments.count(fragment => fragment is :spacing_mark | :skin_tone | :emoji) * 2
+  joiners = fragments.count(fragment => {
+    fragment is :spacing_mark | :skin_tone | :emoji | :leading_vowel | :following_vowel | :virama
+  })
+
+  6 + joiners * 2
 }
 
 test "a wider column never needs more lines" (fragments: List<Fragment>) {
