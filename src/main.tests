@@ -740,3 +740,33 @@ test "a conjunct, or a consonant and its vowel, isn't split" with scenarios {
     ]
   })
 }
+
+test "punctuation isn't stranded beside a wide character" with scenarios {
+  input = """
+    note
+    See it ("東京") now
+    sent to @山田 today
+    Sieh „東京“ an
+    お客様の"至急"便
+    お客様の“至急”便
+
+    """
+  with_tool(() => {
+    expect rows_for("-w 14 -m note=10", input) == [
+      "| See it     |",
+      ": (\"東京\")   :",
+      ": now        :",
+      "| sent to    |",
+      ": @山田      :",
+      ": today      :",
+      "| Sieh „東   |",
+      ": 京“ an     :",
+      "| お客様     |",
+      ": の\"至急\"便 :",
+      "| お客様の   |",
+      ": “至急”便   :",
+    ]
+    expect rows_for("-w 18", "note\n昨日お客様は\"至急\"と言った\n")
+      == ["| 昨日お客様   |", ": は\"至急\"と言 :", ": った         :"]
+  })
+}
