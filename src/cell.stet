@@ -63,14 +63,15 @@ pub spec fn has_every_base(glyphs: [Glyph]) -> Bool {
   }
 }
 
-// This is kept apart from the code's own list, so that a slip in that is caught.
-spec fn is_no_break(glyph: Glyph) -> Bool {
-  Int(glyph.char) is 0xa0 | 0x2007 | 0x202f | 0x2011 | 0x2060 | 0xfeff
+// A link stays with both its neighbors: it's a no-break character or a straight quote. This is kept
+// apart from the code's own list, so that a slip in that is caught.
+spec fn is_link(glyph: Glyph) -> Bool {
+  Int(glyph.char) is 0xa0 | 0x2007 | 0x202f | 0x2011 | 0x2060 | 0xfeff or glyph.char is '"' | '\''
 }
 
-spec fn ends_in_no_break(glyphs: [Glyph]) -> Bool {
+spec fn ends_in_link(glyphs: [Glyph]) -> Bool {
   last = glyphs.last() else return false
-  is_no_break(last) or last.role is :mark and ends_in_no_break(glyphs[..glyphs.size - 1])
+  is_link(last) or last.role is :mark and ends_in_link(glyphs[..glyphs.size - 1])
 }
 
 // Whether the last word has nothing in it yet but narrow signs, such as -- or ("-.
@@ -86,7 +87,7 @@ spec fn ends_in_signs(glyphs: [Glyph]) -> Bool {
 spec fn may_part(before: [Glyph], next: Glyph) -> Bool {
   last = before.last() else return true
   if last.role.is_blank or last.char == '\u{200b}' or next.char == ' ' { return true }
-  not (ends_in_no_break(before) or is_no_break(next) or ends_in_signs(before) and next.width < 2)
+  not (ends_in_link(before) or is_link(next) or ends_in_signs(before) and next.width < 2)
 }
 
 spec fn has_whole_words(glyphs: [Glyph]) -> Bool {
@@ -269,7 +270,7 @@ fn Builder.add(edit self, char: Char, continues_grapheme: Bool, ruler: Ruler) {
 
 // The fields that `role_for` goes by only have to agree with the glyphs between characters.
 spec fn Builder.knows_word(self) -> Bool {
-  (@holds_next or not ends_in_no_break(@glyphs))
+  (@holds_next or not ends_in_link(@glyphs))
     and not (ends_in_signs(@glyphs) and (@has_letter_or_digit or @base?.is_wide == true))
 }
 

@@ -118,3 +118,45 @@ test "what no-break characters hold together isn't parted if it fits" (
   text = "{text_from(before)}山{word}山{text_from(after)}"
   check_kept_whole(word, text, narrowest_for(before + after))
 }
+
+// One of each of Unicode's P categories, narrow and wide, and some that have something on them.
+table Stop    | text: Str {
+  connector   | "_"
+  hyphen      | "-"
+  wave_dash   | "〜"
+  opening     | "("
+  corner      | "「"
+  closing     | "」"
+  initial     | "“"
+  final       | "»"
+  at_sign     | "@"
+  full_stop   | "。"
+  keycap      | "#\u{fe0f}\u{20e3}"
+  directional | "!\u{200e}"
+}
+
+fn run_of(first: Stop, others: [Stop]) -> Text {
+  "{first.text}{others.map(stop => stop.text).join("")}"
+}
+
+test "punctuation after a blank stays with the character after it" (
+  before: List<Fragment>,
+  first: Stop,
+  others: List<Stop>,
+  next: Neighbor,
+) {
+  start = each("", text_from(before) + " ", text_from(before) + "\t", text_from(before) + "\n")
+  word = "{run_of(first, others)}{next.text}"
+  check_kept_whole(word, "{start}{word}山", narrowest_for(before))
+}
+
+test "punctuation before a blank stays with the character before it" (
+  last: Neighbor,
+  first: Stop,
+  others: List<Stop>,
+  after: List<Fragment>,
+) {
+  end = each("", " " + text_from(after), "\t" + text_from(after), "\r\n" + text_from(after))
+  word = "{last.text}{run_of(first, others)}"
+  check_kept_whole(word, "山山山{word}{end}", narrowest_for(after))
+}

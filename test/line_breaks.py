@@ -10,8 +10,9 @@ import sys
 from unicodedata import category, combining, east_asian_width
 
 NO_BREAKS = "\u00a0\u2007\u202f\u2011\u2060\ufeff"
+QUOTES = "\"'"
 MARKS = "\u0301\u0e48\u0ccd"
-VISIBLE = 'aab7--–－山田。ー「("\u00a0\u2007\u202f\u2011'
+VISIBLE = 'aab7--–－山田。ー「」(“@"\'\u00a0\u2007\u202f\u2011'
 INVISIBLE = "\u2060\ufeff\u200b" + MARKS
 SYLLABLE_PARTS = "เໄกລาະನ"
 
@@ -48,8 +49,13 @@ def clusters_of(word):
     return clusters
 
 
-def may_break(word, char):
-    """The word is all that has come since the last place where a line could break."""
+def is_all_punctuation(text):
+    return all(category(char).startswith("P") for char in text if char not in INVISIBLE)
+
+
+def may_break(word, before, after):
+    """Before and after reach to the nearest spaces. The word is all since the last place to break."""
+    char = after[0]
     if is_attached(word, char):
         return False
     if word.endswith("\u200b"):
@@ -60,7 +66,14 @@ def may_break(word, char):
     if category(word[-1]) == "Pd" and is_letter(char) and has_letter_or_digit:
         return True
     base = word.rstrip(INVISIBLE)[-1]
-    strands_punctuation = category(base) in ("Ps", "Pi") or category(char) in ("Pe", "Pf", "Po", "Lm")
+    strands_punctuation = (
+        category(base) in ("Ps", "Pi")
+        or category(char) in ("Pe", "Pf", "Po", "Lm")
+        or is_all_punctuation(before)
+        or is_all_punctuation(after)
+        or word.rstrip(MARKS)[-1] in QUOTES
+        or char in QUOTES
+    )
     return 2 in (width(base), width(char)) and not strands_punctuation
 
 
@@ -69,10 +82,10 @@ def words_of(text):
     words = []
     for run in text.split(" "):
         words.append(" " + run[0])
-        for char in run[1:]:
-            if may_break(words[-1], char):
+        for at in range(1, len(run)):
+            if may_break(words[-1], run[:at], run[at:]):
                 words.append("")
-            words[-1] += char
+            words[-1] += run[at]
     return words
 
 
