@@ -1,6 +1,7 @@
 // A cell's text, measured and made safe to print, with the places where a line may start.
 import unicode
 import ./appearance { Shape, appearance, ends_in_base, ends_in_word, escape, shapes_for }
+import ./punctuation { Punctuation }
 import ./ruler { CharWidth, Measure, Ruler, acts_on_terminal, dotted_circle }
 import ./syllables { Syllable }
 
@@ -146,7 +147,7 @@ pub fn Cell.new(text: Str, ruler: Ruler) -> Cell {
   claim shapes_of(result.glyphs) == appearance(text.chars.remaining(), ruler)
 
   // The characters come from the text itself, since nothing proves that its graphemes add up to it.
-  var builder = Builder {}, graphemes = unicode.graphemes(text), bytes_left = 0
+  var builder = Builder {}, graphemes = unicode.graphemes(text), bytes_left = 0, rest = text
   spec var done: List<Char> = []
   for char in text.chars {
     invariant done + _rest.chars.remaining() == text.chars.remaining()
@@ -161,7 +162,8 @@ pub fn Cell.new(text: Str, ruler: Ruler) -> Cell {
     }
 
     bytes_left -= char.utf8_size()
-    builder.add(char, continues_grapheme, ruler)
+    rest = rest[char.utf8_size()..]
+    builder.add(char, continues_grapheme, rest, ruler)
     spec done = done + [char]
   }
 
@@ -170,9 +172,10 @@ pub fn Cell.new(text: Str, ruler: Ruler) -> Cell {
 
 pub fn Cell.is_blank(self) -> Bool { @glyphs.all(glyph => glyph.role.is_blank) }
 
-// The no-break spaces, the non-breaking hyphen and the word joiners.
+// The no-break spaces, the non-breaking hyphen and the word joiners, and the straight quotes, which
+// may open or close.
 fn holds_neighbors(char: Char) -> Bool {
-  char is '\u{a0}' | '\u{2007}' | '\u{202f}' | '\u{2011}' | '\u{2060}' | '\u{feff}'
+  char is '\u{a0}' | '\u{2007}' | '\u{202f}' | '\u{2011}' | '\u{2060}' | '\u{feff}' | '"' | '\''
 }
 
 // A word ends at a blank or a zero-width space. Unless a no-break character holds it, it also ends
@@ -189,7 +192,8 @@ fn Builder.role_for(self, char: Char, next: Measure) -> Role {
   follows_dash = before.kind is :dash and last.role is :letter
   if follows_dash and @has_letter_or_digit and unicode.is_letter(char) { return :word_start }
 
-  strands_punctuation = before.kind is :opening or next.kind is :closing
+  strands_punctuation =
+    before.kind is :opening or next.kind is :closing or @punctuation.holds_latest
   if (before.is_wide or next.is_wide) and not strands_punctuation { :word_start } else { :letter }
 }
 
@@ -202,15 +206,16 @@ type Builder {
   glyphs: List<Glyph> = [],
   base: Measure? = none,  // of the character that a mark would combine with, if there is one
   follows_cr: Bool = false,
-  holds_next: Bool = false,  // after a no-break character, and any marks or invisible ones on it
+  holds_next: Bool = false,  // after one that holds its neighbors, and any marks or invisible ones
   has_letter_or_digit: Bool = false,  // in the word so far, not counting those of an escape
+  punctuation: Punctuation = Punctuation.new(),
   syllable: Syllable = Syllable {},
 }
   claim has_every_base(@glyphs)
   claim has_whole_words(@glyphs)
   claim @base is none or @glyphs.last() is some(last) and last.role is not :line_break
 
-fn Builder.add(edit self, char: Char, continues_grapheme: Bool, ruler: Ruler) {
+fn Builder.add(edit self, char: Char, continues_grapheme: Bool, rest: Str, ruler: Ruler) {
   proved require not (@follows_cr and @can_attach())
   proved require @knows_word()
   claim @knows_word()
@@ -230,6 +235,7 @@ fn Builder.add(edit self, char: Char, continues_grapheme: Bool, ruler: Ruler) {
 
   measure = ruler.measure(char)
   joined = Glyph { char, width: measure.width, role: :joined }
+  @punctuation.add(measure, rest, ruler)
   match measure.kind {
     :space => {
       @glyphs.push(space)

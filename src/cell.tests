@@ -45,7 +45,31 @@ test "a letter only counts for a hyphen until the next place where a line may br
 }
 
 test "a word may still end beside a wide character, with no letter before the hyphen" {
-  expect outline("--山 －v") == "/-·-/山_/－/v"
+  expect outline("山--山 +－v") == "/山/-·-/山_/+/－/v"
+}
+
+test "a run of punctuation beside a blank stays with what's on its other side" {
+  expect outline("--山 －v @山田") == "/-·-·山_/－·v_/@·山/田"
+  expect outline("山田」「\n。「山田“") == "/山/田·」·「$/。·「·山/田·“"
+  expect outline("山 」「 山") == "/山_/」·「_/山"
+  expect outline("山@山」「山+ ¥山") == "/山·@/山·」/「·山/+_/¥/山"
+}
+
+test "a run goes on through what can't be seen, but a zero-width space still ends a word" {
+  expect outline("\u{200b}@\u{200e}山“\u{200b} ") == "/\u{200b}·@\u{200e}·山·“\u{200b}_"
+  expect outline("@\u{200b}山\u{200b}“") == "/@\u{200b}/山\u{200b}/“"
+}
+
+test "only a space or a line break is a blank for a run" {
+  expect outline("山“\u{3000}@山") == "/山/“·\u{3000}·@/山"
+  expect outline("山“ \u{301}@山") == "/山·“/ \u{301}·@/山"
+}
+
+test "a straight quote stays with both its neighbors" {
+  quote = each("\"", "'")
+  expect outline("山田{quote}至急{quote}「便") == "/山/田·{quote}·至/急·{quote}·「·便"
+  expect outline("山{quote}\u{301}田{quote}\u{200b}便")
+    == "/山·{quote}\u{301}·田·{quote}\u{200b}/便"
 }
 
 table Sign       | text: Str {

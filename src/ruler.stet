@@ -35,6 +35,7 @@ pub data Measure {
   doubt: Doubt?,
   is_wide: Bool = false,   // by its class, whatever the policy for ambiguous characters
   is_digit: Bool = false,  // a decimal one, of any script
+  is_punctuation: Bool = false,
   is_virama: Bool = false,
 } where width == 2 or not is_wide
 
@@ -127,6 +128,7 @@ fn measure(char: Char, properties: Properties, ambiguous: Ambiguous) -> Measure 
     doubt: doubt_about(char, properties, kind),
     is_wide: not takes_no_room and properties.width_class is :wide | :fullwidth,
     is_digit: properties.category is :nd,
+    is_punctuation: properties.category is :pc | :pd | :ps | :pe | :pi | :pf | :po,
     is_virama: properties.combining_class == 9,
   }
 }

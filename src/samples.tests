@@ -26,6 +26,8 @@ pub table Fragment | text: Str {
   spacing_mark     | "\u{93e}"
   kanji            | "山"
   full_stop        | "。"
+  quote            | "\""
+  bracket          | "「"
   newline          | "\n"
   carriage_return  | "\r"
   tab              | "\t"

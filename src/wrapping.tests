@@ -157,6 +157,8 @@ test "punctuation before a blank stays with the character before it" (
   after: List<Fragment>,
 ) {
   end = each("", " " + text_from(after), "\t" + text_from(after), "\r\n" + text_from(after))
-  word = "{last.text}{run_of(first, others)}"
+
+  // A dash is part of the run, which then stays with the character before that.
+  word = "{if last is :dash { "山" } else { "" }}{last.text}{run_of(first, others)}"
   check_kept_whole(word, "山山山{word}{end}", narrowest_for(after))
 }
