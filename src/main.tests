@@ -770,3 +770,9 @@ test "punctuation isn't stranded beside a wide character" with scenarios {
       == ["| 昨日お客様   |", ": は\"至急\"と言 :", ": った         :"]
   })
 }
+
+test "a word after a control character isn't cut" with scenarios {
+  with_tool(() => {
+    expect rows_for("-w 14", "n\nxx\0「Müller\n") == [`| xx\x00     |`, ": 「Müller   :"]
+  })
+}
