@@ -147,6 +147,22 @@ test "a control character is shown as an escape" {
   expect outline("\0\u{9b}\u{202e}") == `/\x00·\x9b·\u202e`
 }
 
+fn word_count(text: Str) -> Int {
+  cell_of(text).glyphs.count(glyph => glyph.role is :word_start)
+}
+
+test "a line may break beside an escape just where it may beside a letter" (
+  before: List<Fragment>,
+  after: List<Fragment>,
+) {
+  // Unlike an escape, a letter counts for a hyphen, and can be the base of a mark or a skin tone.
+  plain = after.filter(next => next is not :hyphen | :accent | :spacing_mark | :virama | :skin_tone)
+  start = text_from(before) + each("a", "a ", "山", "(", "\u{200b}")
+  rest = each("", "\u{200e}", "\u{2060}", "\u{301}") + text_from(plain)
+  control = each("\0", "\u{9b}", "\u{202e}")
+  expect word_count(start + control + rest) == word_count(start + "x" + rest)
+}
+
 test "a mark with no base is given one, and a space can be one" {
   expect outline("\u{301}") == "/◌\u{301}"
   expect outline("a\n\u{301}\u{302}") == "/a$/◌\u{301}\u{302}"

@@ -12,7 +12,7 @@ from unicodedata import category, combining, east_asian_width
 NO_BREAKS = "\u00a0\u2007\u202f\u2011\u2060\ufeff"
 QUOTES = "\"'"
 MARKS = "\u0301\u0e48\u0ccd"
-VISIBLE = 'aab7--–－山田。ー「」(“@"\'\u00a0\u2007\u202f\u2011'
+VISIBLE = '\x07aab7--–－山田。ー「」(“@"\'\u00a0\u2007\u202f\u2011'
 INVISIBLE = "\u2060\ufeff\u200b" + MARKS
 SYLLABLE_PARTS = "เໄกລาະನ"
 
@@ -23,8 +23,14 @@ LEADING_VOWELS = "เแโใไເແໂໃໄ"
 FOLLOWING_VOWELS = "ะาำະາຳ"
 
 
+def shown(text):
+    """A mark that's on an escape is given a base of its own."""
+    return re.sub(f"(\x07[\u2060\ufeff\u200b]*)(?=[{MARKS}])", r"\1◌", text)
+
+
 def width(text):
-    return sum(2 if east_asian_width(char) in "WF" else 1 for char in text if char not in INVISIBLE)
+    escaped = text.replace("\x07", r"\x07")
+    return sum(2 if east_asian_width(char) in "WF" else 1 for char in escaped if char not in INVISIBLE)
 
 
 def is_letter(char):
@@ -130,9 +136,10 @@ def check_random_texts():
         texts = [random_text(rng) for _ in range(4000)]
 
         # A wider cluster would raise the column's width.
-        texts = [text for text in texts if max(map(width, clusters_of(text))) <= column]
+        texts = [text for text in texts if max(map(width, clusters_of(shown(text)))) <= column]
         for text, lines in zip(texts, printed(texts, column), strict=True):
-            assert lines == wrapped(text, column), ascii((text, column, lines))
+            expected = [line.replace("\x07", r"\x07") for line in wrapped(shown(text), column)]
+            assert lines == expected, ascii((text, column, lines))
 
 
 def check_every_syllable():
