@@ -23,7 +23,7 @@
 - In CSV, a quote inside an unquoted cell is text, and a cell such as `"Chef" knife` keeps its quotes. But a quoted cell after a space or a tab is refused, with `line 2: a space comes before a cell's opening quote`.
 - Cells are aligned left, except in a number column. Spaces at the start or end of a cell's line aren't shown, and nor is a line break at the very end of a cell.
 - Only U+0020 and a tab count as spaces. Others, such as the no-break and ideographic spaces, are text.
-- A line may break at a space, after a zero-width space that follows something visible, or beside a wide character unless README.md says that punctuation holds it. A word is cut, with no hyphen, only if it's wider than its column. An invisible character between spaces is a word too, and may get a line to itself, since no text may be lost.
+- A line may break at a space, after a zero-width space that follows something visible, or beside a wide character unless README.md says that punctuation holds it. An escape counts there as a narrow letter does. A word is cut, with no hyphen, only if it's wider than its column. An invisible character between spaces is a word too, and may get a line to itself, since no text may be lost.
 - A line may also break after a hyphen or a dash if a letter follows it, and a letter or a digit has come since the last place where the line could break. Those of an escape such as `\x1b` don't count. So an option that's joined to the word before it, as in `は"-v"` or by a no-break space, may break at its hyphens.
 - What no-break characters hold together is one word. They hold through an invisible character, such as a direction mark, but not through a zero-width space. A zero-width space only ends a word if no mark or other invisible character, such as a word joiner, is right after it.
 - A straight quote holds its neighbors as a no-break character does. A run of punctuation goes on through marks and invisible characters, but a line may still break right after a zero-width space in it. An escape isn't punctuation. A run can reach a space that has a combining mark on it, but doesn't follow one.

@@ -188,7 +188,10 @@ fn Builder.role_for(self, char: Char, next: Measure) -> Role {
   // A word that took no room would be left alone on a line, if the next one had to be cut.
   if last.char == '\u{200b}' and last_cluster_takes_room(@glyphs) { return :word_start }
   if @holds_next or holds_neighbors(char) { return :letter }
-  some(before) = @base else return :letter
+
+  // What has no base is either an escape, which counts as a narrow character, or can't be seen.
+  if @base is none and not last_cluster_takes_room(@glyphs) { return :letter }
+  before = @base else escape_start
   follows_dash = before.kind is :dash and last.role is :letter
   if follows_dash and @has_letter_or_digit and unicode.is_letter(char) { return :word_start }
 
@@ -196,6 +199,9 @@ fn Builder.role_for(self, char: Char, next: Measure) -> Role {
     before.kind is :opening or next.kind is :closing or @punctuation.holds_latest
   if (before.is_wide or next.is_wide) and not strands_punctuation { :word_start } else { :letter }
 }
+
+// The backslash that an escape begins with.
+const escape_start = Measure { kind: :control, width: 1, doubt: :control }
 
 fn last_cluster_takes_room(glyphs: [Glyph]) -> Bool {
   glyphs.last_where(glyph => glyph.width > 0 or not glyph.role.is_attached) is some(found)
@@ -245,7 +251,7 @@ fn Builder.add(edit self, char: Char, continues_grapheme: Bool, rest: Str, ruler
       if not (@follows_cr and char == '\n') { @glyphs.push(Glyph { ..space, role: :line_break }) }
       @base = none
     }
-    :control => @add_escape(char, measure)
+    :control => @add_escape(char)
     :mark => {
       @ensure_base(ruler)
       @glyphs.push(Glyph { ..joined, role: :mark })
@@ -292,11 +298,11 @@ fn Builder.start_cluster(edit self, char: Char, measure: Measure) {
 }
 
 // An escape such as \x1b is one cluster, so that it's never split.
-fn Builder.add_escape(edit self, char: Char, measure: Measure) {
+fn Builder.add_escape(edit self, char: Char) {
   proved require @knows_word()
   claim shapes_of(@glyphs) == shapes_of(old @glyphs) + escape(Int(char))
 
-  @start_cluster('\\', Measure { ..measure, width: 1, is_wide: false })
+  @start_cluster('\\', escape_start)
   code = Int(char)
   @glyphs.push(escape_part(if code <= 0xff { 'x' } else { 'u' }))
   if code > 0xff {

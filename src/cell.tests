@@ -145,6 +145,7 @@ test "CR LF is the only pair of line breaks that counts as one" {
 test "a control character is shown as an escape" {
   expect outline("a\x1b[0") == `/a·\x1b·[·0`
   expect outline("\0\u{9b}\u{202e}") == `/\x00·\x9b·\u202e`
+  expect outline("山\0「a\0。\0\u{200e}山") == "/山/\\x00/「·a·\\x00·。/\\x00\u{200e}/山"
 }
 
 fn word_count(text: Str) -> Int {
