@@ -59,6 +59,8 @@ pub proof fn stays_ahead(glyphs: [Glyph], count: Int, narrow: Int, wide: Int) {
     behind = after_lines(glyphs, count - 1, narrow)
     ahead = after_lines(glyphs, count - 1, wide)
     narrow_end = longest_line(glyphs, behind, narrow, glyphs.size)
+
+    // The wider line is either past the narrower one's end already, or has room to get there.
     prove narrow_end <= ahead or can_reach(glyphs, ahead, narrow_end, wide)
     blanks_keep_order(glyphs, narrow_end, longest_line(glyphs, ahead, wide, glyphs.size), 1)
   }

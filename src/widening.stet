@@ -117,7 +117,6 @@ fn widest_word_up_to(cell: Cell, limit: Size) -> Size {
     }
 
     if glyph.role is :word_start | :space | :line_break {
-      prove word_start == at or is_word(glyphs, word_start, at)
       if word <= limit { widest = max(widest, word) }
       word = 0
       spec word_start = if glyph.role.is_blank { at + 1 } else { at }

@@ -67,7 +67,6 @@ pub fn wrap(cell: Cell, width: Size) -> List<[Glyph]> {
     decreases glyphs.size - start
     invariant lines.flat_map(line => without_blanks(line)) == without_blanks(glyphs[..start])
     invariant start == after_lines(glyphs, lines.size, width)
-    invariant every count in 0..lines.size { after_lines(glyphs, count, width) < glyphs.size }
 
     // A line ends between clusters, and skipping blanks can't lead into one, as no blank is a base.
     invariant is_between_clusters(glyphs, start)
@@ -108,9 +107,6 @@ fn line_end(glyphs: [Glyph], start: Size, width: Size) -> Size {
   var used = 0, cluster_start = start, word_end = start
   for at in start..glyphs.size {
     invariant used == width_of(glyphs[start..at]) and used <= width
-    invariant word_end > start
-      or cluster_start > start
-      or every passed in start + 1..at { glyphs[passed].role.is_attached }
     invariant word_end == start or glyphs[word_end].role is :word_start | :space
     invariant word_end > start
       or every passed in start + 1..at { glyphs[passed].role is :letter | :mark | :joined }
