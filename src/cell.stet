@@ -148,6 +148,7 @@ pub fn Cell.new(text: Str, ruler: Ruler) -> Cell {
 
   // The characters come from the text itself, since nothing proves that its graphemes add up to it.
   var builder = Builder {}, graphemes = unicode.graphemes(text), bytes_left = 0, rest = text
+  builder.glyphs.reserve(text.char_count())
   spec var done: List<Char> = []
   for char in text.chars {
     invariant done + _rest.chars.remaining() == text.chars.remaining()
