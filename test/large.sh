@@ -55,3 +55,14 @@ test "$(grep -c '^| a note | [ 0-9]\{6\}[0-9][.%].\{4\} |$' out)" = 200000
 awk 'BEGIN { print "a,b"; printf "x,"; for (group = 0; group < 1000000; group++) printf "123 "; print "" }' > in
 "$PROGRAM" --width 65535 --find-numbers in > out 2> notes
 test "$(cat notes)" = 'lineup: dropped column 2 "b" to fit the screen'
+
+# A run of punctuation is read ahead only once, however many places to break it has.
+awk 'BEGIN { printf "a\n山"; for (pair = 0; pair < 500000; pair++) printf "」「"; print "山" }' > in
+timeout 20 "$PROGRAM" --width 80 in > out
+test "$(grep -o 「 out | wc -l)" = 500000
+
+# Of the 199 spare cells, 49 columns take four each to save a line, and one takes two for its word.
+awk 'BEGIN { for (column = 1; column < 4000; column++) printf "abcdefghijklmn o,"; print "z" }' > in
+"$PROGRAM" --width 60189 in > out 2> notes
+test ! -s notes
+test "$(grep -o abcdefghijklmn out | wc -l)" = 50
