@@ -1,7 +1,7 @@
 # Notes
 
 ## Open questions
-- **What should happen when a cap is too small for what can't be split?** `--max` can be less than a wide character, an escape or a number column's numbers lined up. Keeping to it would break rule 1, 2, 4, 9 or 10, and dropping the column would break rule 3. So the column is made just wide enough, with no note, as when `--min` is too small. It could get a note instead, or be refused.
+None.
 
 ## Rules that must always hold
 1. Every line of the table has exactly the same width under the chosen policy, and fits the screen.
