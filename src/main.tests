@@ -11,6 +11,27 @@ fn failed(exit_code: u8, message: Str) -> CommandResult {
   CommandResult { exit_code, stderr: "lineup: {message}\n" }
 }
 
+fn heading_line(options: Str) -> Text { run_command("people.csv {options}").stdout.lines()[1] }
+
+fn first_heading(options: Str, input: Str) -> Text {
+  run_command("-m 1=5 {options}", input: input).stdout.lines()[1].first_bytes(9)
+}
+
+// Returns the lines below the headings, without the rules.
+fn rows_for(options: Str, input: Str) -> List<Text> {
+  outcome = run_command(options, input: input)
+  expect outcome.exit_code == 0
+  outcome.stdout.lines()[3..].filter(line => not line.starts_with("+")).map(line => "{line}")
+}
+
+fn notes_for(input: Str, options: Str = "") -> List<Text> {
+  outcome = run_command(options, input: input)
+  expect outcome.exit_code == 0
+  outcome.stderr.lines().map(line => line.trim_prefix("lineup: "))
+}
+
+// ---- Input, options and failures ----
+
 test "a file or standard input is printed as a table" with scenarios {
   expected = """
     +-----------+---------+
@@ -78,7 +99,7 @@ test "a refusal doesn't repeat a control character from the command line" with s
   })
 }
 
-fn heading_line(options: Str) -> Text { run_command("people.csv {options}").stdout.lines()[1] }
+// ---- Dropping columns ----
 
 test "priorities and minimums decide which columns are shown" with scenarios {
   with_tool(() => {
@@ -98,12 +119,6 @@ test "a priority or a minimum that can't apply is refused" with scenarios {
       expect run_command("people.csv {option}").exit_code == 2
     }
   })
-}
-
-fn notes_for(input: Str, options: Str = "") -> List<Text> {
-  outcome = run_command(options, input: input)
-  expect outcome.exit_code == 0
-  outcome.stderr.lines().map(line => line.trim_prefix("lineup: "))
 }
 
 test "each dropped column is noted, and its characters aren't" with scenarios {
@@ -160,298 +175,7 @@ test "the command drops what a plain model does" (drawn: [Sample; 4], screen: Sc
   })
 }
 
-test "a doubt is noted once, with its characters and its first place" with scenarios {
-  with_tool(() => {
-    expect notes_for("a,b\n1,x\n2,é°é\nαβγδε,y", "--ambiguous wide") == [
-      "characters of ambiguous width were counted as wide (see --ambiguous): "
-        + `U+00E9 U+00B0 U+03B1 U+03B2 U+03B3 and 2 more, first in row 2 of column 2 "b"`,
-    ]
-    expect notes_for("a\x07") == [
-      `control characters are shown as escapes: U+0007, first in the heading of column 1 "a\x07"`,
-    ]
-  })
-}
-
-test "every kind of doubt has a note of its own" with scenarios {
-  with_tool(() => {
-    lines = notes_for("a\né\nकि\n\u{200b}\n👍🏽\n\u{1112}\u{1161}\n\u{e000}\n\u{378}\nא\n\x1b")
-    words = [
-      "ambiguous", "spacing", "format", "emoji", "Korean", "private", "Unicode", "right", "control",
-    ]
-    expect lines.size == ruler.Doubt.all.size
-    for at, word in words {
-      expect lines[at].contains(word) and lines[at].contains("row {at + 1} ")
-    }
-  })
-}
-
-// Returns the lines below the headings, without the rules.
-fn rows_for(options: Str, input: Str) -> List<Text> {
-  outcome = run_command(options, input: input)
-  expect outcome.exit_code == 0
-  outcome.stdout.lines()[3..].filter(line => not line.starts_with("+")).map(line => "{line}")
-}
-
-test "a no-break character holds on to a wide one" with scenarios {
-  with_tool(() => {
-    expect rows_for("-w 18 -m price=14", "price\nお支払いは100\u{a0}円です\nお支払いは100 円です\n")
-      == [
-        "| お支払いは     |",
-        ": 100\u{a0}円です     :",
-        "| お支払いは100  |",
-        ": 円です         :",
-      ]
-
-    offices = "office\n本社は東\u{2060}京です\n本社は東\u{feff}京です\n本社は東京です\n"
-    expect notes_for(offices)[0].contains("U+2060 U+FEFF")
-    expect rows_for("-w 12 -m office=8", offices) == [
-      "| 本社は   |",
-      ": 東\u{2060}京です :",
-      "| 本社は   |",
-      ": 東\u{feff}京です :",
-      "| 本社は東 |",
-      ": 京です   :",
-    ]
-
-    names = "name\n担当山田\u{202f}太郎\n担当山田\u{2007}太郎\n出張東京\u{2011}大阪\n"
-    expect rows_for("-w 13 -m name=9", names) == [
-      "| 担当山    |",
-      ": 田\u{202f}太郎   :",
-      "| 担当山    |",
-      ": 田\u{2007}太郎   :",
-      "| 出張東    |",
-      ": 京\u{2011}大阪   :",
-    ]
-  })
-}
-
-test "what's held together is cut if it's wider than its column" with scenarios {
-  with_tool(() => {
-    expect rows_for("-w 12 -m total=8", "total\n合計1234567\u{a0}円です\n")
-      == ["| 合計     |", ": 1234567\u{a0} :", ": 円です   :"]
-  })
-}
-
-test "an option keeps its hyphens" with scenarios {
-  commands = "command\nrun with --verbose now\nsee it as (-v) now\n\"or use it \"\"-v\"\" now\"\n"
-  with_tool(() => {
-    expect rows_for("-w 16 -m command=12", commands) == [
-      "| run with     |",
-      ": --verbose    :",
-      ": now          :",
-      "| see it as    |",
-      ": (-v) now     :",
-      "| or use it    |",
-      ": \"-v\" now     :",
-    ]
-  })
-}
-
-test "a line may break after a hyphen that comes after a letter" with scenarios {
-  texts = "text\nnow wait--then go\nuse --dry-run first\ncall Anne-Marie\n"
-  with_tool(() => {
-    expect rows_for("-w 15 -m text=11", texts) == [
-      "| now wait--  |",
-      ": then go     :",
-      "| use --dry-  |",
-      ": run first   :",
-      "| call Anne-  |",
-      ": Marie       :",
-    ]
-  })
-}
-
-test "the whole parts of a column's numbers end at the same place" with scenarios {
-  amounts = """
-    item,amount
-    plant,"1,234,567,890.50"
-    desk, 98\x20
-    refund,-7.25
-    stamp,.5
-    loss,(1'200.125)
-    none,
-
-    """
-  expected = """
-    +--------+--------------------+
-    | item   |             amount |
-    +--------+--------------------+
-    | plant  | 1,234,567,890.50   |
-    | desk   |            98      |
-    | refund |            -7.25   |
-    | stamp  |              .5    |
-    | loss   |        (1'200.125) |
-    | none   |                    |
-    +--------+--------------------+
-
-    """
-  with_tool(() => {
-    expect run_command("-n amount", input: amounts) == CommandResult { stdout: expected }
-  })
-}
-
-test "numbers are lined up by their measured width" with scenarios {
-  prices = "品名,price,temp\n茶,\"¥1,200\",21.5°C\n米,１２．５万円,-3°C\n塩,80円,100.25\n"
-  with_tool(() => {
-    outcome = run_command("--number price -n temp -m price=16 --ambiguous wide", input: prices)
-    expect outcome.exit_code == 0
-    expect outcome.stdout == """
-      +------+------------------+----------+
-      | 品名 |            price |     temp |
-      +------+------------------+----------+
-      | 茶   |   ¥1,200         |  21.5°C |
-      | 米   |     １２．５万円 |  -3°C   |
-      | 塩   |       80円       | 100.25   |
-      +------+------------------+----------+
-
-      """
-  })
-}
-
-test "the decimal mark may be a comma" with scenarios {
-  prices = """
-    Stadt,Preis
-    Bonn,"1.234,5 €"
-    Lyon,1 200 000 €
-    Wien,"0,125"
-    York,"1,234.50"
-    Bern,"CHF 7,05"
-
-    """
-  with_tool(() => {
-    outcome = run_command("-n Preis --decimal comma", input: prices)
-    expect outcome.exit_code == 0 and outcome.stderr.ends_with("numbers, first in row 4\n")
-    expect outcome.stdout == """
-      +-------+---------------+
-      | Stadt |         Preis |
-      +-------+---------------+
-      | Bonn  |     1.234,5 € |
-      | Lyon  | 1 200 000 €   |
-      | Wien  |         0,125 |
-      | York  |      1,234.50 |
-      | Bern  |     CHF 7,05  |
-      +-------+---------------+
-
-      """
-  })
-}
-
-test "a number column's other cells wrap, and are aligned right" with scenarios {
-  amounts = "id,net amount\na,1200.5\nb,to be  agreed\nc,\"3.125\n\"\nd,7\x07\n"
-  with_tool(() => {
-    outcome = run_command("-w 17 -n 'net amount' -m 'net amount=3'", input: amounts)
-    expect outcome.exit_code == 0 and outcome.stderr.ends_with("numbers, first in row 2\n")
-    expect outcome.stdout == """
-      +----+----------+
-      | id |      net |
-      :    :   amount :
-      +----+----------+
-      | a  | 1200.5   |
-      | b  |    to be |
-      :    :   agreed :
-      | c  |    3.125 |
-      | d  |    7\\x07 |
-      +----+----------+
-
-      """
-  })
-}
-
-test "a number column is left out sooner than have a number cut" with scenarios {
-  amounts = "name,amount,state\nAnn,\"1,234,567,890\",open\nBo,0.125,paid\n"
-  expected = """
-    +------+-------+
-    | name | state |
-    +------+-------+
-    | Ann  | open  |
-    | Bo   | paid  |
-    +------+-------+
-
-    """
-  with_tool(() => {
-    expect run_command("-w 35 -n amount -p amount=-1", input: amounts) == CommandResult {
-      stdout: expected,
-      stderr: "lineup: dropped column 2 \"amount\" to fit the screen\n",
-    }
-
-    expect run_command("-w 20 -n amount -p amount=1", input: amounts)
-      == failed(1, "the most important column needs a width of 21")
-  })
-}
-
-test "a heading is never a number, so it may be cut" with scenarios {
-  with_tool(() => {
-    expect run_command("-w 7 -n 12.50", input: "12.50\n7\n").stdout
-      == "+-----+\n| 12. |\n:  50 :\n+-----+\n|   7 |\n+-----+\n"
-  })
-}
-
-test "an unknown number column or decimal mark is refused" with scenarios {
-  with_tool(() => {
-    expect run_command("-n total", input: "item,amount\ndesk,98\n")
-      == failed(2, "no column is headed \"total\"")
-    outcome = run_command("people.csv --decimal dot")
-    expect outcome.exit_code == 2 and outcome.stdout == ""
-  })
-}
-
-test "cells that aren't numbers are noted last, for the number columns that are shown"
-    with scenarios {
-  table_text = "a,b,c,d,e\n1,\x07,x,1,x\n\" \n\t\n\",y,x,,x\n\u{a0},3,x,2,x\n"
-  with_tool(() => {
-    expect notes_for(table_text, "-w 20 -n e -n d -n b -n a") == [
-      `dropped column 5 "e" to fit the screen`,
-      `control characters are shown as escapes: U+0007, first in row 1 of column 2 "b"`,
-      `column 1 "a" has cells that aren't numbers, first in row 3`,
-      `column 2 "b" has cells that aren't numbers, first in row 1`,
-    ]
-  })
-}
-
-test "columns that are mostly numbers can be found" with scenarios {
-  readings = """
-    date,2026,half,rate
-    2027-01-04,12,1,5%
-    2027-01-05,n/a,none,
-    2027-01-06,"1,500.5",22,
-    2027-01-07,,maybe,12.75%
-
-    """
-  expected = """
-    +------------+---------+-------+--------+
-    | date       |    2026 | half  |   rate |
-    +------------+---------+-------+--------+
-    | 2027-01-04 |    12   | 1     |  5%    |
-    | 2027-01-05 |     n/a | none  |        |
-    | 2027-01-06 | 1,500.5 | 22    |        |
-    | 2027-01-07 |         | maybe | 12.75% |
-    +------------+---------+-------+--------+
-
-    """
-  with_tool(() => {
-    expect run_command("--find-numbers", input: readings) == CommandResult {
-      stdout: expected,
-      stderr: "lineup: column 2 \"2026\" has cells that aren't numbers, first in row 2\n",
-    }
-  })
-}
-
-fn first_heading(options: Str, input: Str) -> Text {
-  run_command("-m 1=5 {options}", input: input).stdout.lines()[1].first_bytes(9)
-}
-
-test "finding numbers counts no heading and no blank cell, and adds to --number" with scenarios {
-  with_tool(() => {
-    for below in ["", " ,x", "2,x\nn/a,x", "2,x\n\u{200b},x", "\"1.0,5\",x"] {
-      expect first_heading("--find-numbers", "1,b\n{below}") == "| 1     |"
-      expect first_heading("--find-numbers -n 1", "1,b\n{below}") == "|     1 |"
-    }
-
-    expect first_heading("--find-numbers", "1,b\n2,x\n\t,x\n\"\n\n\",x") == "|     1 |"
-    expect first_heading("--find-numbers --decimal comma", "1\n\"1.0,5\"") == "|     1 |"
-    expect first_heading("--decimal comma", "1\n2") == "| 1     |"
-  })
-}
+// ---- Capping columns ----
 
 test "text that's wider than its cap wraps, with no note" with scenarios {
   input = "id,note\n1,Call before delivery on Friday after ten\n2,Leave at the door\n"
@@ -629,30 +353,7 @@ test "the refusal goes by the last values, and safely names the leftmost column"
   })
 }
 
-test "a number with an exponent or Swiss separators isn't cut" with scenarios {
-  input = "value\n1.2345678901234e-07\n1’234’567’890.50\n6E+23 /mol\n.5e3\n12.5\n1e2e3\n"
-  with_tool(() => {
-    outcome = run_command("--find-numbers --max value=12", input: input)
-    expect outcome.exit_code == 0 and outcome.stderr.ends_with("numbers, first in row 6\n")
-    expect outcome.stdout == """
-      +---------------------------------+
-      |                           value |
-      +---------------------------------+
-      |             1.2345678901234e-07 |
-      | 1’234’567’890.50                |
-      |             6E+23 /mol          |
-      |              .5e3               |
-      |            12.5                 |
-      |                           1e2e3 |
-      +---------------------------------+
-
-      """
-    expect run_command("-n a -w 16", input: "a\n1.2345678901234e-07\n")
-      == failed(1, "the most important column needs a width of 23")
-    expect run_command("-n a -w 16", input: "a\n1’234’567’890.50\n")
-      == failed(1, "the most important column needs a width of 20")
-  })
-}
+// ---- Widening columns for their words ----
 
 test "a word isn't cut if its cap and the screen have room for it" with scenarios {
   expected = """
@@ -716,27 +417,73 @@ test "a word is printed whole if its cap and the unused width can hold it" (
   })
 }
 
-test "a Thai leading vowel begins the line that its consonant is on" with scenarios {
+// ---- Where lines break ----
+
+test "a no-break character holds on to a wide one" with scenarios {
   with_tool(() => {
-    expect rows_for("-w 16", "note\nจัดส่งสินค้าไปที่เชียงใหม่\n")
-      == ["| จัดส่งสินค้าไปที่  |", ": เชียงใหม่      :"]
+    expect rows_for("-w 18 -m price=14", "price\nお支払いは100\u{a0}円です\nお支払いは100 円です\n")
+      == [
+        "| お支払いは     |",
+        ": 100\u{a0}円です     :",
+        "| お支払いは100  |",
+        ": 円です         :",
+      ]
+
+    offices = "office\n本社は東\u{2060}京です\n本社は東\u{feff}京です\n本社は東京です\n"
+    expect notes_for(offices)[0].contains("U+2060 U+FEFF")
+    expect rows_for("-w 12 -m office=8", offices) == [
+      "| 本社は   |",
+      ": 東\u{2060}京です :",
+      "| 本社は   |",
+      ": 東\u{feff}京です :",
+      "| 本社は東 |",
+      ": 京です   :",
+    ]
+
+    names = "name\n担当山田\u{202f}太郎\n担当山田\u{2007}太郎\n出張東京\u{2011}大阪\n"
+    expect rows_for("-w 13 -m name=9", names) == [
+      "| 担当山    |",
+      ": 田\u{202f}太郎   :",
+      "| 担当山    |",
+      ": 田\u{2007}太郎   :",
+      "| 出張東    |",
+      ": 京\u{2011}大阪   :",
+    ]
   })
 }
 
-test "a conjunct, or a consonant and its vowel, isn't split" with scenarios {
+test "what's held together is cut if it's wider than its column" with scenarios {
   with_tool(() => {
-    expect rows_for("--max a=2", "a\nಕನ್ನಡ\nราคา\nสบาย\nລາວໄປ\n") == [
-      "| ಕ  |",
-      ": ನ್ನ :",
-      ": ಡ  :",
-      "| รา |",
-      ": คา :",
-      "| ส  |",
-      ": บา :",
-      ": ย  :",
-      "| ລາ |",
-      ": ວ  :",
-      ": ໄປ :",
+    expect rows_for("-w 12 -m total=8", "total\n合計1234567\u{a0}円です\n")
+      == ["| 合計     |", ": 1234567\u{a0} :", ": 円です   :"]
+  })
+}
+
+test "an option keeps its hyphens" with scenarios {
+  commands = "command\nrun with --verbose now\nsee it as (-v) now\n\"or use it \"\"-v\"\" now\"\n"
+  with_tool(() => {
+    expect rows_for("-w 16 -m command=12", commands) == [
+      "| run with     |",
+      ": --verbose    :",
+      ": now          :",
+      "| see it as    |",
+      ": (-v) now     :",
+      "| or use it    |",
+      ": \"-v\" now     :",
+    ]
+  })
+}
+
+test "a line may break after a hyphen that comes after a letter" with scenarios {
+  texts = "text\nnow wait--then go\nuse --dry-run first\ncall Anne-Marie\n"
+  with_tool(() => {
+    expect rows_for("-w 15 -m text=11", texts) == [
+      "| now wait--  |",
+      ": then go     :",
+      "| use --dry-  |",
+      ": run first   :",
+      "| call Anne-  |",
+      ": Marie       :",
     ]
   })
 }
@@ -774,5 +521,272 @@ test "punctuation isn't stranded beside a wide character" with scenarios {
 test "a word after a control character isn't cut" with scenarios {
   with_tool(() => {
     expect rows_for("-w 14", "n\nxx\0「Müller\n") == [`| xx\x00     |`, ": 「Müller   :"]
+  })
+}
+
+test "a Thai leading vowel begins the line that its consonant is on" with scenarios {
+  with_tool(() => {
+    expect rows_for("-w 16", "note\nจัดส่งสินค้าไปที่เชียงใหม่\n")
+      == ["| จัดส่งสินค้าไปที่  |", ": เชียงใหม่      :"]
+  })
+}
+
+test "a conjunct, or a consonant and its vowel, isn't split" with scenarios {
+  with_tool(() => {
+    expect rows_for("--max a=2", "a\nಕನ್ನಡ\nราคา\nสบาย\nລາວໄປ\n") == [
+      "| ಕ  |",
+      ": ನ್ನ :",
+      ": ಡ  :",
+      "| รา |",
+      ": คา :",
+      "| ส  |",
+      ": บา :",
+      ": ย  :",
+      "| ລາ |",
+      ": ວ  :",
+      ": ໄປ :",
+    ]
+  })
+}
+
+// ---- Number columns ----
+
+test "the whole parts of a column's numbers end at the same place" with scenarios {
+  amounts = """
+    item,amount
+    plant,"1,234,567,890.50"
+    desk, 98\x20
+    refund,-7.25
+    stamp,.5
+    loss,(1'200.125)
+    none,
+
+    """
+  expected = """
+    +--------+--------------------+
+    | item   |             amount |
+    +--------+--------------------+
+    | plant  | 1,234,567,890.50   |
+    | desk   |            98      |
+    | refund |            -7.25   |
+    | stamp  |              .5    |
+    | loss   |        (1'200.125) |
+    | none   |                    |
+    +--------+--------------------+
+
+    """
+  with_tool(() => {
+    expect run_command("-n amount", input: amounts) == CommandResult { stdout: expected }
+  })
+}
+
+test "numbers are lined up by their measured width" with scenarios {
+  prices = "品名,price,temp\n茶,\"¥1,200\",21.5°C\n米,１２．５万円,-3°C\n塩,80円,100.25\n"
+  with_tool(() => {
+    outcome = run_command("--number price -n temp -m price=16 --ambiguous wide", input: prices)
+    expect outcome.exit_code == 0
+    expect outcome.stdout == """
+      +------+------------------+----------+
+      | 品名 |            price |     temp |
+      +------+------------------+----------+
+      | 茶   |   ¥1,200         |  21.5°C |
+      | 米   |     １２．５万円 |  -3°C   |
+      | 塩   |       80円       | 100.25   |
+      +------+------------------+----------+
+
+      """
+  })
+}
+
+test "the decimal mark may be a comma" with scenarios {
+  prices = """
+    Stadt,Preis
+    Bonn,"1.234,5 €"
+    Lyon,1 200 000 €
+    Wien,"0,125"
+    York,"1,234.50"
+    Bern,"CHF 7,05"
+
+    """
+  with_tool(() => {
+    outcome = run_command("-n Preis --decimal comma", input: prices)
+    expect outcome.exit_code == 0 and outcome.stderr.ends_with("numbers, first in row 4\n")
+    expect outcome.stdout == """
+      +-------+---------------+
+      | Stadt |         Preis |
+      +-------+---------------+
+      | Bonn  |     1.234,5 € |
+      | Lyon  | 1 200 000 €   |
+      | Wien  |         0,125 |
+      | York  |      1,234.50 |
+      | Bern  |     CHF 7,05  |
+      +-------+---------------+
+
+      """
+  })
+}
+
+test "a number with an exponent or Swiss separators isn't cut" with scenarios {
+  input = "value\n1.2345678901234e-07\n1’234’567’890.50\n6E+23 /mol\n.5e3\n12.5\n1e2e3\n"
+  with_tool(() => {
+    outcome = run_command("--find-numbers --max value=12", input: input)
+    expect outcome.exit_code == 0 and outcome.stderr.ends_with("numbers, first in row 6\n")
+    expect outcome.stdout == """
+      +---------------------------------+
+      |                           value |
+      +---------------------------------+
+      |             1.2345678901234e-07 |
+      | 1’234’567’890.50                |
+      |             6E+23 /mol          |
+      |              .5e3               |
+      |            12.5                 |
+      |                           1e2e3 |
+      +---------------------------------+
+
+      """
+    expect run_command("-n a -w 16", input: "a\n1.2345678901234e-07\n")
+      == failed(1, "the most important column needs a width of 23")
+    expect run_command("-n a -w 16", input: "a\n1’234’567’890.50\n")
+      == failed(1, "the most important column needs a width of 20")
+  })
+}
+
+test "a number column's other cells wrap, and are aligned right" with scenarios {
+  amounts = "id,net amount\na,1200.5\nb,to be  agreed\nc,\"3.125\n\"\nd,7\x07\n"
+  with_tool(() => {
+    outcome = run_command("-w 17 -n 'net amount' -m 'net amount=3'", input: amounts)
+    expect outcome.exit_code == 0 and outcome.stderr.ends_with("numbers, first in row 2\n")
+    expect outcome.stdout == """
+      +----+----------+
+      | id |      net |
+      :    :   amount :
+      +----+----------+
+      | a  | 1200.5   |
+      | b  |    to be |
+      :    :   agreed :
+      | c  |    3.125 |
+      | d  |    7\\x07 |
+      +----+----------+
+
+      """
+  })
+}
+
+test "a number column is left out sooner than have a number cut" with scenarios {
+  amounts = "name,amount,state\nAnn,\"1,234,567,890\",open\nBo,0.125,paid\n"
+  expected = """
+    +------+-------+
+    | name | state |
+    +------+-------+
+    | Ann  | open  |
+    | Bo   | paid  |
+    +------+-------+
+
+    """
+  with_tool(() => {
+    expect run_command("-w 35 -n amount -p amount=-1", input: amounts) == CommandResult {
+      stdout: expected,
+      stderr: "lineup: dropped column 2 \"amount\" to fit the screen\n",
+    }
+
+    expect run_command("-w 20 -n amount -p amount=1", input: amounts)
+      == failed(1, "the most important column needs a width of 21")
+  })
+}
+
+test "a heading is never a number, so it may be cut" with scenarios {
+  with_tool(() => {
+    expect run_command("-w 7 -n 12.50", input: "12.50\n7\n").stdout
+      == "+-----+\n| 12. |\n:  50 :\n+-----+\n|   7 |\n+-----+\n"
+  })
+}
+
+test "an unknown number column or decimal mark is refused" with scenarios {
+  with_tool(() => {
+    expect run_command("-n total", input: "item,amount\ndesk,98\n")
+      == failed(2, "no column is headed \"total\"")
+    outcome = run_command("people.csv --decimal dot")
+    expect outcome.exit_code == 2 and outcome.stdout == ""
+  })
+}
+
+test "cells that aren't numbers are noted last, for the number columns that are shown"
+    with scenarios {
+  table_text = "a,b,c,d,e\n1,\x07,x,1,x\n\" \n\t\n\",y,x,,x\n\u{a0},3,x,2,x\n"
+  with_tool(() => {
+    expect notes_for(table_text, "-w 20 -n e -n d -n b -n a") == [
+      `dropped column 5 "e" to fit the screen`,
+      `control characters are shown as escapes: U+0007, first in row 1 of column 2 "b"`,
+      `column 1 "a" has cells that aren't numbers, first in row 3`,
+      `column 2 "b" has cells that aren't numbers, first in row 1`,
+    ]
+  })
+}
+
+test "columns that are mostly numbers can be found" with scenarios {
+  readings = """
+    date,2026,half,rate
+    2027-01-04,12,1,5%
+    2027-01-05,n/a,none,
+    2027-01-06,"1,500.5",22,
+    2027-01-07,,maybe,12.75%
+
+    """
+  expected = """
+    +------------+---------+-------+--------+
+    | date       |    2026 | half  |   rate |
+    +------------+---------+-------+--------+
+    | 2027-01-04 |    12   | 1     |  5%    |
+    | 2027-01-05 |     n/a | none  |        |
+    | 2027-01-06 | 1,500.5 | 22    |        |
+    | 2027-01-07 |         | maybe | 12.75% |
+    +------------+---------+-------+--------+
+
+    """
+  with_tool(() => {
+    expect run_command("--find-numbers", input: readings) == CommandResult {
+      stdout: expected,
+      stderr: "lineup: column 2 \"2026\" has cells that aren't numbers, first in row 2\n",
+    }
+  })
+}
+
+test "finding numbers counts no heading and no blank cell, and adds to --number" with scenarios {
+  with_tool(() => {
+    for below in ["", " ,x", "2,x\nn/a,x", "2,x\n\u{200b},x", "\"1.0,5\",x"] {
+      expect first_heading("--find-numbers", "1,b\n{below}") == "| 1     |"
+      expect first_heading("--find-numbers -n 1", "1,b\n{below}") == "|     1 |"
+    }
+
+    expect first_heading("--find-numbers", "1,b\n2,x\n\t,x\n\"\n\n\",x") == "|     1 |"
+    expect first_heading("--find-numbers --decimal comma", "1\n\"1.0,5\"") == "|     1 |"
+    expect first_heading("--decimal comma", "1\n2") == "| 1     |"
+  })
+}
+
+// ---- Uncertain characters ----
+
+test "a doubt is noted once, with its characters and its first place" with scenarios {
+  with_tool(() => {
+    expect notes_for("a,b\n1,x\n2,é°é\nαβγδε,y", "--ambiguous wide") == [
+      "characters of ambiguous width were counted as wide (see --ambiguous): "
+        + `U+00E9 U+00B0 U+03B1 U+03B2 U+03B3 and 2 more, first in row 2 of column 2 "b"`,
+    ]
+    expect notes_for("a\x07") == [
+      `control characters are shown as escapes: U+0007, first in the heading of column 1 "a\x07"`,
+    ]
+  })
+}
+
+test "every kind of doubt has a note of its own" with scenarios {
+  with_tool(() => {
+    lines = notes_for("a\né\nकि\n\u{200b}\n👍🏽\n\u{1112}\u{1161}\n\u{e000}\n\u{378}\nא\n\x1b")
+    words = [
+      "ambiguous", "spacing", "format", "emoji", "Korean", "private", "Unicode", "right", "control",
+    ]
+    expect lines.size == ruler.Doubt.all.size
+    for at, word in words {
+      expect lines[at].contains(word) and lines[at].contains("row {at + 1} ")
+    }
   })
 }
