@@ -50,6 +50,29 @@ test "a file or standard input is printed as a table" with scenarios {
   })
 }
 
+test "a TSV file's quotes and commas are text" with scenarios {
+  expected = """
+    +---------------------+------+
+    | item                | size |
+    +---------------------+------+
+    | "Chef" knife, steel | 8"   |
+    | "包丁"              |      |
+    +---------------------+------+
+
+    """
+  with_tool(() => {
+    scenarios.write_file("stock.tsv", "item\tsize\n\"Chef\" knife, steel\t8\"\n\"包丁\"\t\n")
+    expect run_command("stock.tsv --format tsv") == CommandResult { stdout: expected }
+  })
+}
+
+test "rows may end in a lone CR, and a blank one is skipped" with scenarios {
+  with_tool(() => {
+    expect run_command("", input: "name\rAnn\r\rBo\r")
+      == CommandResult { stdout: "+------+\n| name |\n+------+\n| Ann  |\n| Bo   |\n+------+\n" }
+  })
+}
+
 test "the width is 80 unless it's given" with scenarios {
   with_tool(() => {
     expect run_command("", input: "x".repeat(200)).stdout.lines()[0].size <= 80
@@ -70,6 +93,8 @@ test "each failure has its message and exit code, and prints no table" with scen
   with_tool(() => {
     expect run_command("", input: "a\n1,2")
       == failed(1, "line 2: it has 2 cells, but the headings have 1")
+    expect run_command("", input: "a,b\n\"1\n2\",x\n3\n")
+      == failed(1, "line 4: it has 1 cell, but the headings have 2")
     expect run_command("", input: "a,b\n1, \"x\"\n")
       == failed(1, "line 2: a space comes before a cell's opening quote")
     expect run_command("people.csv -w 5")
@@ -109,6 +134,28 @@ test "priorities and minimums decide which columns are shown" with scenarios {
     expect heading_line("-w 15 --priority name=-1") == "| city    |"
     expect heading_line("-w 15 --min city=4") == "| name | city |"
     expect heading_line("-w 80 -m city=80") == "| name      |"
+  })
+}
+
+test "a hyphen doesn't lower a default minimum, though a line may break there" with scenarios {
+  input = "id,name,x\n1,Anne-Marie,y\n"
+  expected = """
+    +----+-------+---+
+    | id | name  | x |
+    +----+-------+---+
+    | 1  | Anne- | y |
+    :    : Marie :   :
+    +----+-------+---+
+
+    """
+  with_tool(() => {
+    expect run_command("-w 18", input: input) == CommandResult {
+      stdout: "+----+\n| id |\n+----+\n| 1  |\n+----+\n",
+      stderr: "lineup: dropped column 2 \"name\" to fit the screen\n"
+        + "lineup: dropped column 3 \"x\" to fit the screen\n",
+    }
+
+    expect run_command("-w 18 -m name=5", input: input) == CommandResult { stdout: expected }
   })
 }
 
@@ -309,6 +356,24 @@ test "a cap loses no wide character or escape, and cuts no number" with scenario
       : 田 : \\x07 :          :
       | ab | y    |      .25 |
       +----+------+----------+
+
+      """
+  })
+}
+
+test "a cap gives way to an emoji sequence or a flag, in every row" with scenarios {
+  with_tool(() => {
+    outcome = run_command("--max a=1", input: "a\n👍🏽🇯🇵\nabcdef\n")
+    expect outcome.exit_code == 0 and outcome.stderr.contains("emoji")
+    expect outcome.stdout == """
+      +------+
+      | a    |
+      +------+
+      | 👍🏽 |
+      : 🇯🇵   :
+      | abcd |
+      : ef   :
+      +------+
 
       """
   })
@@ -651,6 +716,24 @@ test "a number with an exponent or Swiss separators isn't cut" with scenarios {
   })
 }
 
+test "the point of an abbreviation is a decimal mark, unless a space follows it" with scenarios {
+  input = "prix,e\u{301}te\u{301}\nRs.500,1.5\n\"Rs. 1,200\",20\n\"Rs.1,200\",3e2\n"
+  with_tool(() => {
+    outcome = run_command("-n prix -n ' été '", input: input)
+    expect outcome.exit_code == 0 and outcome.stderr.ends_with("numbers, first in row 3\n")
+    expect outcome.stdout == """
+      +---------------+------+
+      |          prix |  e\u{301}te\u{301} |
+      +---------------+------+
+      |        Rs.500 |  1.5 |
+      | Rs. 1,200     | 20   |
+      |      Rs.1,200 |  3e2 |
+      +---------------+------+
+
+      """
+  })
+}
+
 test "a number column's other cells wrap, and are aligned right" with scenarios {
   amounts = "id,net amount\na,1200.5\nb,to be  agreed\nc,\"3.125\n\"\nd,7\x07\n"
   with_tool(() => {
@@ -765,6 +848,25 @@ test "finding numbers counts no heading and no blank cell, and adds to --number"
 }
 
 // ---- Uncertain characters ----
+
+test "control characters are escaped, and a mark with no base is given one" with scenarios {
+  input = "id,text\r\n1,\u{301}a\r\n2,x\u{202e}y\x1b\u{301}\r\n3,\"one\r\ntwo\tsix\"\r\n"
+  with_tool(() => {
+    outcome = run_command("", input: input)
+    expect outcome.exit_code == 0 and outcome.stderr.contains("U+202E U+001B")
+    expect outcome.stdout == """
+      +----+---------------+
+      | id | text          |
+      +----+---------------+
+      | 1  | ◌\u{301}a            |
+      | 2  | x\\u202ey\\x1b◌\u{301} |
+      | 3  | one           |
+      :    : two six       :
+      +----+---------------+
+
+      """
+  })
+}
 
 test "a doubt is noted once, with its characters and its first place" with scenarios {
   with_tool(() => {
