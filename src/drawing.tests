@@ -1,7 +1,7 @@
-import ./samples { cell_of, number_column }
+import ./samples { column_of, number_column }
 
 fn drawn(texts: [List<Text>], slots: [Slot]) -> Text {
-  drawn_columns(texts.map(cells => Column { cells: cells.map(text => cell_of(text)) }), slots)
+  drawn_columns(texts.map(cells => column_of(cells)), slots)
 }
 
 fn drawn_columns(columns: [Column], slots: [Slot]) -> Text {

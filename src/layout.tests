@@ -1,10 +1,6 @@
 import ./cell { text_of }
-import ./samples { Fragment, cell_of, number_column, text_from }
+import ./samples { Fragment, cell_of, column_of, number_column, text_from }
 import ./wrapping { wrap }
-
-fn column_of(texts: [Str], priority: Int = 0, minimum: ScreenWidth? = none) -> Column {
-  Column { cells: texts.map(text => cell_of(text)), priority, minimum }
-}
 
 fn placed(columns: [Column], screen: ScreenWidth) -> List<(Int, Int)> {
   lay_out(columns, screen).map(slot => (slot.column, slot.width))
@@ -130,6 +126,7 @@ test "a cap gives way to numbers lined up, but not to their heading" {
   expect placed([column_of(["id"]), amounts], 16) == [(0, 2)]
 }
 
+type Cap = Int where 1 <= it <= 20
 type Spare = Int where 0 <= it <= 30
 
 fn table_height(columns: [Column], left: Size, right: Size) -> Int {
@@ -140,35 +137,15 @@ fn table_height(columns: [Column], left: Size, right: Size) -> Int {
     .sum()
 }
 
-test "no other widths make a small table of real text shorter" (
-  texts: [[List<Fragment>; 3]; 2],
-  spare: Spare,
-) {
-  columns = texts.map(cells => Column { cells: cells.map(cell => cell_of(text_from(cell))) })
-  left = minimum_width(columns[0], 80)
-  right = minimum_width(columns[1], 80)
-  least = List
-    .filled_by(spare + 1, extra => table_height(columns, left + extra, right + spare - extra))
-    .min()
-  slots = lay_out(columns, left + right + spare + 7)
-  expect table_height(columns, slots[0].width, slots[1].width) == least
-}
-
-type Cap = Int where 1 <= it <= 20
-
-test "no other widths within the caps make a small table shorter" (
-  texts: [[List<Fragment>; 3]; 2],
-  caps: [Cap; 2],
-  spare: Spare,
-) {
+fn check_is_shortest(texts: [[List<Fragment>; 3]; 2], caps: [Cap?; 2], spare: Spare) {
   columns = List.filled_by(2, at => {
-    Column { cells: texts[at].map(cell => cell_of(text_from(cell))), maximum: caps[at] }
+    Column { ..column_of(texts[at].map(cell => text_from(cell))), maximum: caps[at] }
   })
 
   left = minimum_width(columns[0], 80)
   right = minimum_width(columns[1], 80)
-  widest_left = max(left, caps[0])
-  widest_right = max(right, caps[1])
+  widest_left = max(left, caps[0] else left + spare)
+  widest_right = max(right, caps[1] else right + spare)
   least = List
     .filled_by(spare + 1, extra => {
       table_height(
@@ -181,6 +158,21 @@ test "no other widths within the caps make a small table shorter" (
   slots = lay_out(columns, left + right + spare + 7)
   expect slots[0].width <= widest_left and slots[1].width <= widest_right
   expect table_height(columns, slots[0].width, slots[1].width) == least
+}
+
+test "no other widths make a small table of real text shorter" (
+  texts: [[List<Fragment>; 3]; 2],
+  spare: Spare,
+) {
+  check_is_shortest(texts, [none, none], spare)
+}
+
+test "no other widths within the caps make a small table shorter" (
+  texts: [[List<Fragment>; 3]; 2],
+  caps: [Cap; 2],
+  spare: Spare,
+) {
+  check_is_shortest(texts, [caps[0], caps[1]], spare)
 }
 
 table Syllable | text: Str {

@@ -1,5 +1,6 @@
 // Helpers that the tests of several modules share.
 import ./cell { Cell }
+import ./dropping { ScreenWidth }
 import ./layout { Column }
 import ./numbers { Number, Numbers }
 import ./ruler { Ambiguous, Ruler }
@@ -9,10 +10,14 @@ pub fn cell_of(text: Str, ambiguous: Ambiguous = :narrow) -> Cell {
 }
 
 // The first text is the heading.
+pub fn column_of(texts: [Text], priority: Int = 0, minimum: ScreenWidth? = none) -> Column {
+  Column { cells: texts.map(text => cell_of(text)), priority, minimum }
+}
+
 pub fn number_column(texts: [Text]) -> Column {
   ruler = Ruler.new(Set.of(texts.join("").char_list()), :narrow)
   by_row = texts[1..].map(text => Number.read(text, :point, ruler))
-  Column { cells: texts.map(text => cell_of(text)), numbers: Numbers.new([none] + by_row) }
+  Column { ..column_of(texts), numbers: Numbers.new([none] + by_row) }
 }
 
 // Generated text rarely has anything awkward in it, so it's built from these.

@@ -1,10 +1,10 @@
 // A column with a minimum width of 1, whose cells have these lengths and can break anywhere.
-fn column_of(lengths: [Int], spare: Size) -> Heights {
+fn heights_of(lengths: [Int], spare: Size) -> Heights {
   lengths.map(length => Staircase.new(spare, extra => length.ceil_div(extra + 1)))
 }
 
 fn widths_for(columns: [List<Int>], spare: Size) -> List<Int> {
-  share(columns.map(lengths => column_of(lengths, spare)), spare).map(extra => extra + 1)
+  share(columns.map(lengths => heights_of(lengths, spare)), spare).map(extra => extra + 1)
 }
 
 test "with room to spare, each column gets just what it needs" {
@@ -25,7 +25,7 @@ fn table_height(rows: [[Length; 4]], widths: [Int]) -> Int {
 }
 
 fn height_after_sharing(rows: [[Length; 4]], spare: Size, effort: Size) -> Int {
-  columns = List.filled_by(4, at => column_of(rows.map(row => Int(row[at])), spare))
+  columns = List.filled_by(4, at => heights_of(rows.map(row => Int(row[at])), spare))
   table_height(rows, share(columns, spare, effort).map(extra => extra + 1))
 }
 
@@ -60,9 +60,9 @@ test "a search that's cut short is no worse than none" (
 }
 
 test "with no search, the width goes where it saves the most lines" {
-  expect share([column_of([2], 1), column_of([40], 1)], 1, effort: 0) == [0, 1]
-  expect share([column_of([40], 3), column_of([4], 3)], 3, effort: 0) == [3, 0]
-  expect share([column_of([10], 18), column_of([30], 18)], 18, effort: 0) == [4, 14]
+  expect share([heights_of([2], 1), heights_of([40], 1)], 1, effort: 0) == [0, 1]
+  expect share([heights_of([40], 3), heights_of([4], 3)], 3, effort: 0) == [3, 0]
+  expect share([heights_of([10], 18), heights_of([30], 18)], 18, effort: 0) == [4, 14]
 }
 
 test "with no search, no cell wraps if there's room for them all" (rows: List<[Length; 4]>) {
@@ -71,7 +71,7 @@ test "with no search, no cell wraps if there's room for them all" (rows: List<[L
 }
 
 test "no width is left unused that would save a cell a line" (rows: List<[Length; 4]>, spare: u8) {
-  columns = List.filled_by(4, at => column_of(rows.map(row => Int(row[at])), spare))
+  columns = List.filled_by(4, at => heights_of(rows.map(row => Int(row[at])), spare))
   widths = share(columns, spare, each(0, 1000)).map(extra => extra + 1)
   unused = Int(spare) + 4 - widths.sum()
   for row in rows {
@@ -87,12 +87,12 @@ test "a table with too many columns to search is still as short as can be" {
   widths = List.filled_by(40, at => 2 + at * 7 % 11)
   line_counts = [1, 3, 2, 1, 2]
   spare = widths.sum() - widths.size
-  columns = widths.map(width => column_of(line_counts.map(count => count * width), spare))
+  columns = widths.map(width => heights_of(line_counts.map(count => count * width), spare))
   expect share(columns, spare, each(0, 100_000)).map(extra => extra + 1) == widths
 }
 
 test "one huge cell doesn't take the width that would halve all the other rows" {
-  huge = column_of([300] + List.filled(400, 1), 12)
-  columns = [huge] + List.filled(10, column_of(List.filled(401, 2), 12))
+  huge = heights_of([300] + List.filled(400, 1), 12)
+  columns = [huge] + List.filled(10, heights_of(List.filled(401, 2), 12))
   expect share(columns, 12, effort: 0) == [2] + List<Size>.filled(10, 1)
 }

@@ -1,4 +1,4 @@
-import ./samples { cell_of }
+import ./samples { cell_of, column_of }
 
 // Every column starts `width` wide.
 fn widths_for(columns: [Column], width: Size, unused: Size) -> List<Int> {
@@ -6,8 +6,6 @@ fn widths_for(columns: [Column], width: Size, unused: Size) -> List<Int> {
   screen = table_frame + columns.size * (width + column_frame) + unused
   widened_for_words(columns, slots, screen).map(slot => Int(slot.width))
 }
-
-fn column_of(texts: [Str]) -> Column { Column { cells: texts.map(text => cell_of(text)) } }
 
 test "a column is widened for the widest word that can fit, in its heading or a cell" {
   column = column_of(["abcde", "ab abcdefg\nab", "abcdefghijkl"])
