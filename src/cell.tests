@@ -1,4 +1,4 @@
-import ./samples { Fragment, cell_of, text_from }
+import ./samples { Fragment, cell_of, narrowest_for, text_from }
 
 // Shows a cell with / before each word, and · between the clusters of a word.
 fn outline(text: Str) -> Text {
@@ -124,6 +124,16 @@ test "whatever a reader sees as one character is one cluster" {
 
 test "a cluster ends where the next character that a reader sees begins" {
   expect outline("🇯🇵🇫🇷ｶﾞｷﾞa") == "/🇯🇵·🇫🇷·ｶﾞ·ｷﾞ·a"
+}
+
+test "no cluster is wider than an escape and all that takes room when it's attached" (
+  fragments: List<Fragment>,
+) {
+  joiners = fragments.count(fragment => {
+    fragment is :spacing_mark | :skin_tone | :emoji | :leading_vowel | :following_vowel | :virama
+  })
+
+  expect narrowest_for(cell_of(text_from(fragments))) <= 6 + joiners * 2
 }
 
 test "a leading vowel, a consonant, its marks and one following vowel are one cluster" {

@@ -1,19 +1,8 @@
 import ./cell { width_of }
-import ./samples { Fragment, cell_of, text_from }
+import ./samples { Fragment, cell_of, narrowest_for, text_from }
 import ./wrapping { wrap }
 
 type Few = Int where 0 <= it <= 10
-
-fn widest_cluster(cell: Cell) -> Size {
-  var widest = 1, cluster = 0
-  for glyph in cell.glyphs {
-    if not glyph.role.is_attached { cluster = 0 }
-    cluster += glyph.width
-    widest = max(widest, cluster)
-  }
-
-  widest
-}
 
 fn check_widths(cell: Cell, narrowest: Size, max_extra: Size) {
   expect line_counts(cell, narrowest, max_extra)
@@ -22,7 +11,7 @@ fn check_widths(cell: Cell, narrowest: Size, max_extra: Size) {
 
 fn check_every_width(text: Str) {
   cell = cell_of(text)
-  check_widths(cell, widest_cluster(cell), width_of(cell.glyphs))
+  check_widths(cell, narrowest_for(cell), width_of(cell.glyphs))
 }
 
 test "it counts the lines at just the widths that are asked for" (
@@ -31,7 +20,7 @@ test "it counts the lines at just the widths that are asked for" (
   max_extra: Few,
 ) {
   cell = cell_of(text_from(fragments))
-  check_widths(cell, widest_cluster(cell) + margin, max_extra)
+  check_widths(cell, narrowest_for(cell) + margin, max_extra)
 }
 
 test "a paragraph may run through several blocks" {

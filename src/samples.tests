@@ -9,6 +9,18 @@ pub fn cell_of(text: Str, ambiguous: Ambiguous = :narrow) -> Cell {
   Cell.new(text, Ruler.new(Set.of(text.char_list()), ambiguous))
 }
 
+// The least width that the cell can be wrapped to, which is that of its widest cluster.
+pub fn narrowest_for(cell: Cell) -> Size {
+  var widest = 1, cluster = 0
+  for glyph in cell.glyphs {
+    if not glyph.role.is_attached { cluster = 0 }
+    cluster += glyph.width
+    widest = max(widest, cluster)
+  }
+
+  widest
+}
+
 // The first text is the heading.
 pub fn column_of(texts: [Text], priority: Int = 0, minimum: ScreenWidth? = none) -> Column {
   Column { cells: texts.map(text => cell_of(text)), priority, minimum }

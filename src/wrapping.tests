@@ -1,5 +1,5 @@
 import ./cell { text_of }
-import ./samples { Fragment, cell_of, text_from }
+import ./samples { Fragment, cell_of, narrowest_for, text_from }
 
 fn wrapped(text: Str, width: Size) -> List<Text> {
   cell = cell_of(text)
@@ -33,21 +33,15 @@ test "line breaks are kept, and spaces at the start of a line aren't" {
   expect wrapped("", 1).is_empty() and wrapped("  ", 1).is_empty()
 }
 
-// No cluster is wider than an escape and everything that takes room when it's attached.
-fn narrowest_for(fragments: [Fragment]) -> Size {
-  joiners = fragments.count(fragment => {
-    fragment is :spacing_mark | :skin_tone | :emoji | :leading_vowel | :following_vowel | :virama
-  })
-
-  6 + joiners * 2
+// Every width that's worth trying, since a cell that has room for all its text wraps no further.
+fn widths_for(cell: Cell) -> List<Size> {
+  narrowest = narrowest_for(cell)
+  List.filled_by(max(width_of(cell.glyphs) - narrowest, 0) + 1, extra => narrowest + extra)
 }
 
 test "a wider column never needs more lines" (fragments: List<Fragment>) {
   cell = cell_of(text_from(fragments))
-  narrowest = narrowest_for(fragments)
-  for width in narrowest..narrowest + 20 {
-    expect wrap(cell, width + 1).size <= wrap(cell, width).size
-  }
+  for width in widths_for(cell) { expect wrap(cell, width + 1).size <= wrap(cell, width).size }
 }
 
 test "a zero-width space before a long word doesn't get a line to itself" {
@@ -70,17 +64,14 @@ test "what can't be seen at the start of a word doesn't move it" (
   rest = each("x".repeat(20), "山", "\x1b") + text_from(after)
   plain = cell_of(start + rest)
   pasted = cell_of(start + invisibles.map(invisible => invisible.text).join("") + rest)
-  narrowest = narrowest_for(before + after)
-  for width in narrowest..narrowest + 10 {
-    expect wrap(pasted, width).size == wrap(plain, width).size
-  }
+  for width in widths_for(pasted) { expect wrap(pasted, width).size == wrap(plain, width).size }
 }
 
 // Expects the word to be on one line in any column that has room for it.
-fn check_kept_whole(word: Str, text: Str, narrowest: Size) {
+fn check_kept_whole(word: Str, text: Str) {
   cell = cell_of(text)
-  first = max(narrowest, width_of(cell_of(word).glyphs))
-  for width in first..first + 10 {
+  word_width = width_of(cell_of(word).glyphs)
+  for width in widths_for(cell).filter(width => width >= word_width) {
     expect wrap(cell, width).any(line => text_of(line).contains(word))
   }
 }
@@ -116,7 +107,7 @@ test "what no-break characters hold together isn't parted if it fits" (
   }
 
   text = "{text_from(before)}山{word}山{text_from(after)}"
-  check_kept_whole(word, text, narrowest_for(before + after))
+  check_kept_whole(word, text)
 }
 
 // One of each of Unicode's P categories, narrow and wide, and some that have something on them.
@@ -147,7 +138,7 @@ test "punctuation after a blank stays with the character after it" (
 ) {
   start = each("", text_from(before) + " ", text_from(before) + "\t", text_from(before) + "\n")
   word = "{run_of(first, others)}{next.text}"
-  check_kept_whole(word, "{start}{word}山", narrowest_for(before))
+  check_kept_whole(word, "{start}{word}山")
 }
 
 test "punctuation before a blank stays with the character before it" (
@@ -160,5 +151,5 @@ test "punctuation before a blank stays with the character before it" (
 
   // A dash is part of the run, which then stays with the character before that.
   word = "{if last is :dash { "山" } else { "" }}{last.text}{run_of(first, others)}"
-  check_kept_whole(word, "山山山{word}{end}", narrowest_for(after))
+  check_kept_whole(word, "山山山{word}{end}")
 }
