@@ -1,13 +1,11 @@
 #!/usr/bin/env python3
-"""Compares where the built program, $PROGRAM, breaks lines with a plain model of NOTES.md's rules."""
-import csv
-import io
-import os
+"""Compares where the built program, $PROGRAM, breaks lines with a plain model of the rules."""
 import random
 import re
-import subprocess
 import sys
 from unicodedata import category, combining, east_asian_width
+
+from program import rows_in, run
 
 NO_BREAKS = "\u00a0\u2007\u202f\u2011\u2060\ufeff"
 QUOTES = "\"'"
@@ -86,12 +84,12 @@ def may_break(word, before, after):
 def words_of(text):
     """A word that follows a space begins with it."""
     words = []
-    for run in text.split(" "):
-        words.append(" " + run[0])
-        for at in range(1, len(run)):
-            if may_break(words[-1], run[:at], run[at:]):
+    for chunk in text.split(" "):
+        words.append(" " + chunk[0])
+        for at in range(1, len(chunk)):
+            if may_break(words[-1], chunk[:at], chunk[at:]):
                 words.append("")
-            words[-1] += run[at]
+            words[-1] += chunk[at]
     return words
 
 
@@ -109,17 +107,9 @@ def wrapped(text, column):
     return lines
 
 
-def printed(texts, column):
-    source = io.StringIO()
-    csv.writer(source, quoting=csv.QUOTE_ALL).writerows([text] for text in ["h", *texts])
-    command = [os.environ["PROGRAM"], f"--min=h={column}", f"--max=h={column}"]
-    run = subprocess.run(command, input=source.getvalue().encode(), capture_output=True, check=True)
-    cells = []
-    for line in run.stdout.decode().splitlines()[3:-1]:
-        if line.startswith("|"):
-            cells.append([])
-        cells[-1].append(line[2:-1].rstrip(" "))
-    return cells
+def printed_cells(texts, column):
+    table, _ = run([[text] for text in ["h", *texts]], [f"--min=h={column}", f"--max=h={column}"])
+    return [[piece[1:].rstrip(" ") for [piece] in lines] for lines in rows_in(table)[1:]]
 
 
 def random_text(rng):
@@ -137,7 +127,7 @@ def check_random_texts():
 
         # A wider cluster would raise the column's width.
         texts = [text for text in texts if max(map(width, clusters_of(shown(text)))) <= column]
-        for text, lines in zip(texts, printed(texts, column), strict=True):
+        for text, lines in zip(texts, printed_cells(texts, column), strict=True):
             expected = [line.replace("\x07", r"\x07") for line in wrapped(shown(text), column)]
             assert lines == expected, ascii((text, column, lines))
 
@@ -147,7 +137,7 @@ def check_every_syllable():
     with_leading = [vowel + consonant for vowel in LEADING_VOWELS for consonant in CONSONANTS]
     with_following = [f"{consonant}\u0e48{vowel}" for vowel in FOLLOWING_VOWELS for consonant in CONSONANTS]
     for syllables in [with_leading, with_following, *([f"ನ{virama}ನ"] for virama in VIRAMAS)]:
-        cells = printed([f"x{syllable}x" for syllable in syllables], 1)
+        cells = printed_cells([f"x{syllable}x" for syllable in syllables], 1)
         assert cells == [["x", syllable, "x"] for syllable in syllables], ascii(cells[0])
 
 

@@ -1,13 +1,11 @@
 #!/usr/bin/env python3
 """Measures what the built program, $PROGRAM, prints, by README.md's policy and none of its code."""
-import csv
 import functools
-import io
-import os
 import random
-import subprocess
 import sys
 import unicodedata
+
+from program import rows_in, run
 
 DRAWN_FORMATS = "\u00ad\u0600\u0601\u0602\u0603\u0604\u0605\u06dd\u070f\u0890\u0891\u08e2\U000110bd\U000110cd"
 BIDI_CONTROLS = "\u202a\u202b\u202c\u202d\u202e\u2066\u2067\u2068\u2069"
@@ -91,41 +89,27 @@ def check_doubts(notes, rows, shown, policy):
         assert note.startswith(f"lineup: {words}") and details in note, ascii((note, words, details))
 
 
-def printed_lines(rows, width, policy, options):
-    source = io.StringIO()
-    csv.writer(source, quoting=csv.QUOTE_ALL).writerows(rows)
-    command = [os.environ["PROGRAM"], f"--width={width}", f"--ambiguous={policy}", *options]
-    run = subprocess.run(command, input=source.getvalue().encode(), capture_output=True, check=True)
-    lines = run.stdout.decode().removesuffix("\n").split("\n")
-
-    widths = {sum(char_width(char, policy) for char in line) for line in lines}
+def check_lines(table, notes, width, policy):
+    widths = {sum(char_width(char, policy) for char in line) for line in table}
     assert len(widths) == 1 and max(widths) <= width, widths
-    for char in set("".join(lines)) | set(run.stderr.decode().replace("\n", "")):
+    for char in set("".join(table + notes)):
         assert escaped(char) == char and char not in "\u2028\u2029", ascii(char)
-    return lines, run.stderr.decode()
 
 
 def check_table(rows, width, policy, options=()):
-    """Reads the cells back from the table, and returns each shown column's width. No cell may have | or : in it."""
-    lines, notes = printed_lines(rows, width, policy, options)
-    shown = [at for at in range(len(rows[0])) if f"dropped column {at + 1} " not in notes]
+    """Reads the cells back from the table, and returns each shown column's width."""
+    table, notes = run(rows, [f"--width={width}", f"--ambiguous={policy}", *options])
+    check_lines(table, notes, width, policy)
+    shown = [at for at in range(len(rows[0])) if not any(f"dropped column {at + 1} " in note for note in notes)]
     dropped_count = len(rows[0]) - len(shown)
-    check_doubts(notes.splitlines()[dropped_count:], rows, shown, policy)
+    check_doubts(notes[dropped_count:], rows, shown, policy)
 
-    printed_rows = []
-    for line in lines:
-        if line.startswith("|"):
-            printed_rows.append([[] for _ in shown])
-        if not line.startswith("+"):
-            for pieces, piece in zip(printed_rows[-1], line.split(line[0])[1:-1], strict=True):
-                assert not is_mark(piece[1]), ascii(line)
-                pieces.append(piece)
-
-    for row, printed in zip(rows, printed_rows, strict=True):
-        for at, pieces in zip(shown, printed):
+    for row, lines in zip(rows, rows_in(table), strict=True):
+        for at, *pieces in zip(shown, *lines, strict=True):
+            assert not any(is_mark(piece[1]) for piece in pieces), ascii(pieces)
             expected = "".join(map(escaped, without_blanks(row[at])))
             assert without_blanks("".join(pieces)) == expected, ascii((row[at], pieces))
-    return {at: len(dashes) - 2 for at, dashes in zip(shown, lines[0].split("+")[1:-1], strict=True)}
+    return {at: len(dashes) - 2 for at, dashes in zip(shown, table[0].split("+")[1:-1], strict=True)}
 
 
 def check_random_tables():

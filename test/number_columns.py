@@ -1,13 +1,11 @@
 #!/usr/bin/env python3
 """Compares the number columns that the built program, $PROGRAM, prints with a plain model's."""
-import csv
-import io
-import os
 import random
 import re
-import subprocess
 import sys
 from unicodedata import category, east_asian_width
+
+from program import rows_in, run
 
 BREAKS = "\n\r\u2028"
 ACCENT = "\u0301"
@@ -41,21 +39,6 @@ def width(text, policy):
     return sum(widths.get(east_asian_width(char), 1) for char in text if category(char) not in ("Mn", "Cf"))
 
 
-def run(rows, options):
-    """Returns the lines of each row's cells, without the frame, and the notes."""
-    source = io.StringIO()
-    csv.writer(source, quoting=csv.QUOTE_ALL).writerows(rows)
-    command = [os.environ["PROGRAM"], *options]
-    result = subprocess.run(command, input=source.getvalue().encode(), capture_output=True, check=True)
-    printed = []
-    for line in result.stdout.decode().split("\n")[:-1]:
-        if line.startswith("|"):
-            printed.append([])
-        if not line.startswith("+"):
-            printed[-1].append([piece[1:-1] for piece in line.split(line[0])[1:-1]])
-    return printed, result.stderr.decode().splitlines()
-
-
 def check_column(texts, decimal, policy, is_named, spare, cap=None):
     """The column is beside a more important one, on a screen that has `spare` cells to spare for it."""
     numbers = [None] + [number_in(text, decimal) for text in texts[1:]]
@@ -71,10 +54,12 @@ def check_column(texts, decimal, policy, is_named, spare, cap=None):
     options = [f"--width={screen}", f"--min={texts[0]}=4", f"--decimal={decimal}", f"--ambiguous={policy}"]
     if cap:
         options.append(f"--max={texts[0]}={cap}")
-    printed, notes = run(rows, [*options, f"--number={texts[0]}" if is_named else "--find-numbers"])
+    table, notes = run(rows, [*options, f"--number={texts[0]}" if is_named else "--find-numbers"])
     if not is_named and len(heads) <= len(others):
-        assert (printed, notes) == run(rows, options), ascii(texts)
+        assert (table, notes) == run(rows, options), ascii(texts)
         return
+
+    printed = [[[piece[1:-1] for piece in pieces] for pieces in lines] for lines in rows_in(table)]
     if spare < 0:
         assert notes == [f'lineup: dropped column 2 "{texts[0]}" to fit the screen'], ascii((texts, notes))
         assert printed == [[["x"]]] * len(texts)
