@@ -28,12 +28,12 @@ pub spec fn ends_in_base(text: [Char], ruler: Ruler) -> Bool {
   before = text[..text.size - 1]
   match ruler.kind(last) {
     :line_break | :control => false
-    :invisible => ends_in_word(before, ruler) and ends_in_base(before, ruler)
+    :invisible => ends_in_non_blank(before, ruler) and ends_in_base(before, ruler)
     else => true
   }
 }
 
-pub spec fn ends_in_word(text: [Char], ruler: Ruler) -> Bool {
+pub spec fn ends_in_non_blank(text: [Char], ruler: Ruler) -> Bool {
   text.last() is some(last) and ruler.kind(last) is not :space | :line_break
 }
 

@@ -1,6 +1,6 @@
 // A cell's text, measured and made safe to print, with the places where a line may start.
 import unicode
-import ./appearance { Shape, appearance, ends_in_base, ends_in_word, escape, shapes_for }
+import ./appearance { Shape, appearance, ends_in_base, ends_in_non_blank, escape, shapes_for }
 import ./punctuation { Punctuation }
 import ./ruler { CharWidth, Measure, Ruler, acts_on_terminal, dotted_circle }
 import ./syllables { Syllable }
@@ -101,34 +101,6 @@ spec fn has_whole_words(glyphs: [Glyph]) -> Bool {
   }
 }
 
-pub spec fn clusters_fit(glyphs: [Glyph], width: Int) -> Bool {
-  every end in 0..=glyphs.size {
-    every start in 0..end {
-      if not glyphs[start].role.is_blank
-          and every at in start + 1..end { glyphs[at].role.is_attached } {
-        width_of(glyphs[start..end]) <= width
-      }
-    }
-  }
-}
-
-// Whether a line may break at both ends of these glyphs, and nowhere between.
-pub spec fn is_word(glyphs: [Glyph], start: Int, end: Int) -> Bool {
-  0 <= start < end <= glyphs.size
-    and glyphs[start].role is :word_start
-    and every at in start + 1..end { glyphs[at].role is :letter | :mark | :joined }
-    and (end == glyphs.size or glyphs[end].role is :word_start | :space | :line_break)
-}
-
-// Whether each word either fits in `width`, or is too wide even for `limit`.
-pub spec fn fits_words_up_to(glyphs: [Glyph], width: Int, limit: Int) -> Bool {
-  every end in 0..=glyphs.size {
-    every start in 0..end {
-      if is_word(glyphs, start, end) { not width < total_width(glyphs[start..end]) <= limit }
-    }
-  }
-}
-
 pub spec fn shapes_of(glyphs: [Glyph]) -> [Shape] { glyphs.map(glyph => shape_of(glyph)) }
 
 spec fn shape_of(glyph: Glyph) -> Shape {
@@ -154,7 +126,7 @@ pub fn Cell.new(text: Str, ruler: Ruler) -> Cell {
     invariant done + _rest.chars.remaining() == text.chars.remaining()
     invariant shapes_of(builder.glyphs) == appearance(done, ruler)
     invariant (builder.base is not none) == ends_in_base(done, ruler)
-    invariant builder.can_attach() == ends_in_word(done, ruler)
+    invariant builder.can_attach() == ends_in_non_blank(done, ruler)
     invariant builder.follows_cr == (done.last() == '\r')
 
     continues_grapheme = bytes_left > 0

@@ -1,15 +1,16 @@
 // Chooses which columns to show, and how wide each one is.
-import ./cell { Cell, Glyph, Role, clusters_fit, width_of }
+import ./cell { Cell, width_of }
 import ./dropping { Need, ScreenWidth, column_frame, kept_columns, room_for, table_frame }
 import ./line_counts { line_counts }
 import ./numbers { Numbers }
+import ./pieces { chunks_fit, clusters_fit, widest_chunk, widest_cluster }
 import ./sharing
 import ./staircase { Staircase }
 import ./widening { cuts_only_what_it_must, widened_for_words }
 
-// By default a column has room for its longest word, unless that's wider than this. Only blanks end
-// a word here, so that a short Japanese name isn't stacked a character to a line.
-const widest_whole_word = 12
+// By default a column has room for its widest chunk, unless that's wider than this. It goes by
+// chunks and not words, so that a short Japanese name isn't stacked a character to a line.
+const widest_whole_chunk = 12
 
 // The first cell is the heading.
 pub data Column {
@@ -35,17 +36,6 @@ pub spec fn follows_needs(slots: [Slot], needs: [Need], screen: ScreenWidth) -> 
     }
 }
 
-// A word is any stretch of a cell that has no space and no line break.
-spec fn words_fit(glyphs: [Glyph], width: Int) -> Bool {
-  every end in 0..=glyphs.size {
-    every start in 0..end {
-      if every at in start..end { glyphs[at].role is not :space | :line_break } {
-        width_of(glyphs[start..end]) <= width
-      }
-    }
-  }
-}
-
 // Whether the column can be wrapped to `width` at all, with any numbers lined up.
 pub spec fn has_room(column: Column, width: Int) -> Bool {
   every cell in column.cells { clusters_fit(cell.glyphs, width) }
@@ -64,7 +54,7 @@ spec fn is_wide_enough(column: Column, screen: ScreenWidth, width: Int) -> Bool 
     some(asked) => width >= asked
     none => width >= min(12, screen - 4)
       or column.maximum is some(cap) and width >= cap
-      or every cell in column.cells { words_fit(cell.glyphs, width) }
+      or every cell in column.cells { chunks_fit(cell.glyphs, width) }
   }
 }
 
@@ -166,68 +156,14 @@ fn slots_at_minimum(needs: [Need], screen: ScreenWidth) -> List<Slot> {
 fn minimum_width(column: Column, screen: ScreenWidth) -> Size {
   claim is_minimum(column, screen, result)
 
-  widest_cluster = widest_run(column, role => not role.is_attached)
   preferred = column.minimum else {
-    widest_word = widest_run(column, role => role.is_blank)
-    usual = min(widest_word, min(widest_whole_word, screen - table_frame - column_frame))
+    longest_default = min(widest_whole_chunk, screen - table_frame - column_frame)
+    usual = min(widest_chunk(column.cells), longest_default)
     min(usual, column.maximum else usual)
   }
 
   // A cap gives way to what can't be split.
-  max(max(preferred, widest_cluster), max(column.numbers?.width() else 0, 1))
-}
-
-spec fn is_run(glyphs: [Glyph], start: Int, end: Int, starts_run: fn(Role) -> Bool) -> Bool {
-  0 <= start <= end <= glyphs.size and every at in start..end {
-    not glyphs[at].role.is_blank and (at == start or not starts_run(glyphs[at].role))
-  }
-}
-
-// Whether the runs in the first `count` glyphs fit.
-spec fn runs_fit(glyphs: [Glyph], count: Int, width: Int, starts_run: fn(Role) -> Bool) -> Bool {
-  every end in 0..=count {
-    every start in 0..end {
-      if is_run(glyphs, start, end, starts_run) { width_of(glyphs[start..end]) <= width }
-    }
-  }
-}
-
-// Returns the width of the widest run of glyphs in any cell, leaving blanks out.
-fn widest_run(column: Column, starts_run: fn(Role) -> Bool) -> Size {
-  proved require starts_run(:space) and starts_run(:line_break)
-  claim every cell in column.cells { runs_fit(cell.glyphs, cell.glyphs.size, result, starts_run) }
-  claim result == 0 or any cell in column.cells {
-    not runs_fit(cell.glyphs, cell.glyphs.size, result - 1, starts_run)
-  }
-
-  var widest = 0
-  for cell in column.cells { widest = max(widest, widest_run_in(cell.glyphs, starts_run)) }
-  widest
-}
-
-fn widest_run_in(glyphs: [Glyph], starts_run: fn(Role) -> Bool) -> Size {
-  proved require starts_run(:space) and starts_run(:line_break)
-  claim runs_fit(glyphs, glyphs.size, result, starts_run)
-  claim result == 0 or not runs_fit(glyphs, glyphs.size, result - 1, starts_run)
-
-  var widest = 0, run = 0
-  spec var run_start = 0
-  for at, glyph in glyphs {
-    invariant is_run(glyphs, run_start, at, starts_run) and run == width_of(glyphs[run_start..at])
-    invariant every start in 0..run_start { not is_run(glyphs, start, at, starts_run) }
-    invariant runs_fit(glyphs, at, widest, starts_run)
-    invariant widest == 0 or not runs_fit(glyphs, at, widest - 1, starts_run)
-
-    if starts_run(glyph.role) {
-      run = 0
-      spec run_start = if glyph.role.is_blank { at + 1 } else { at }
-    }
-
-    if not glyph.role.is_blank { run += glyph.width }
-    widest = max(widest, run)
-  }
-
-  widest
+  max(max(preferred, widest_cluster(column.cells)), max(column.numbers?.width() else 0, 1))
 }
 
 fn heights(column: Column, minimum: Size, spare: Size) -> sharing.Heights {

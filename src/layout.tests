@@ -6,13 +6,13 @@ fn placed(columns: [Column], screen: ScreenWidth) -> List<(Int, Int)> {
   lay_out(columns, screen).map(slot => (slot.column, slot.width))
 }
 
-test "a column's minimum is its longest word, up to twelve cells" {
+test "a column's minimum is its widest chunk, up to twelve cells" {
   expect minimum_width(column_of(["name", "山田太郎 Jo"]), 80) == 8
   expect minimum_width(column_of(["Donaudampfschifffahrt"]), 80) == 12
   expect minimum_width(column_of([""]), 80) == 1
 }
 
-test "a space, a tab or a line break ends a word for the minimum, and nothing else does" {
+test "a space, a tab or a line break ends a chunk for the minimum, and nothing else does" {
   for blank in [" ", "\t", "\n", "\r", "\r\n", "\u{2028}", "\u{2029}"] {
     expect minimum_width(column_of(["one{blank}four"]), 80) == 4
   }
@@ -22,11 +22,11 @@ test "a space, a tab or a line break ends a word for the minimum, and nothing el
   }
 }
 
-test "a column of short lines isn't dropped as if they were one word" {
+test "a column of short lines isn't dropped as if they were one chunk" {
   expect placed([column_of(["id"]), column_of(["one\ntwo\nsix"])], 12) == [(0, 2), (1, 3)]
 }
 
-test "a word or an escape counts toward the minimum, however far down it is" {
+test "a chunk or an escape counts toward the minimum, however far down it is" {
   row = each(0, 100, 4999)
   var cells = List.filled(5000, cell_of("a"))
   cells[row] = cell_of("Kyoto\x1b")

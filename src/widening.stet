@@ -1,21 +1,13 @@
 // Gives the width that's left on the screen to the columns whose words would be cut.
-import ./cell { Cell, Glyph, fits_words_up_to, is_word, total_width }
 import ./dropping { ScreenWidth, column_frame, table_frame }
 import ./layout { Column, Slot, can_wrap, table_width }
+import ./pieces { fits_words_up_to, has_word_of, widest_word_up_to }
 import ./wrapping { wider_is_no_taller, wrap }
 
 // A word is only wider than its column if its cap, or the screen's `unused` width, can't hold it.
 pub spec fn cuts_only_what_it_must(column: Column, width: Int, unused: Int) -> Bool {
   limit = if column.maximum is some(cap) { min(cap, width + unused) } else { width + unused }
   every cell in column.cells { fits_words_up_to(cell.glyphs, width, limit) }
-}
-
-spec fn has_word_of(glyphs: [Glyph], width: Int) -> Bool {
-  any end in 0..=glyphs.size {
-    any start in 0..end {
-      is_word(glyphs, start, end) and total_width(glyphs[start..end]) == width
-    }
-  }
 }
 
 // Whether the column is just as wide as one of its words, and within its cap.
@@ -88,43 +80,5 @@ fn width_for_words(column: Column, width: Size, unused: Size) -> Size {
 
   limit = min(width + unused, column.maximum else width + unused)
   if limit <= width { return width }
-
-  var widest = width
-  for cell in column.cells { widest = max(widest, widest_word_up_to(cell, limit)) }
-  widest
-}
-
-fn widest_word_up_to(cell: Cell, limit: Size) -> Size {
-  claim result <= limit and fits_words_up_to(cell.glyphs, result, limit)
-  claim result == 0 or has_word_of(cell.glyphs, result)
-
-  glyphs = cell.glyphs[..]
-  var widest = 0, word = 0
-  spec var word_start = 0
-  for at, glyph in glyphs {
-    invariant 0 <= word_start <= at and word == total_width(glyphs[word_start..at])
-    invariant word_start == at or glyphs[word_start].role is :word_start
-    invariant word_start < at or at == 0 or glyphs[at - 1].role.is_blank
-    invariant every inside in word_start + 1..at {
-      glyphs[inside].role is :letter | :mark | :joined
-    }
-
-    invariant widest == 0 or has_word_of(glyphs, widest)
-    invariant every end in 0..at {
-      every start in 0..end {
-        if is_word(glyphs, start, end) { not widest < total_width(glyphs[start..end]) <= limit }
-      }
-    }
-
-    if glyph.role is :word_start | :space | :line_break {
-      if word <= limit { widest = max(widest, word) }
-      word = 0
-      spec word_start = if glyph.role.is_blank { at + 1 } else { at }
-    }
-
-    if not glyph.role.is_blank { word += glyph.width }
-  }
-
-  prove word_start == glyphs.size or is_word(glyphs, word_start, glyphs.size)
-  if word <= limit { max(widest, word) } else { widest }
+  max(width, widest_word_up_to(column.cells, limit))
 }
