@@ -1,5 +1,5 @@
 // Places a cell's lines between the sides of its column.
-import ./cell { Glyph, total_width }
+import ./glyph { Glyph, total_width }
 import ./layout { Column, has_room }
 import ./wrapping { wrap }
 

@@ -1,115 +1,12 @@
 // A cell's text, measured and made safe to print, with the places where a line may start.
 import unicode
-import ./appearance { Shape, appearance, ends_in_base, ends_in_non_blank, escape, shapes_for }
+import ./appearance { appearance, ends_in_base, ends_in_non_blank, escape, shapes_for }
+import ./escapes
+import ./glyph { Glyph, Role, has_every_base, line_break, shapes_of, space }
 import ./punctuation { Punctuation }
-import ./ruler { CharWidth, Measure, Ruler, acts_on_terminal, dotted_circle }
+import ./ruler { Measure, Ruler, acts_on_terminal, dotted_circle }
 import ./syllables { Syllable }
-
-// What a glyph means for wrapping. A cluster is a base and the glyphs that are attached to it.
-pub table Role | is_attached: Bool | is_blank: Bool {
-  word_start   | false             | false  // a base that a line may start with
-  letter       | false             | false  // a base inside a word
-  mark         | true              | false
-  joined       | true              | false  // any other part of a cluster, such as a skin tone
-  space        | false             | true
-  line_break   | false             | true
-}
-
-// The claims about bases go by this column, so they'd miss a slip in it.
-claim Role.mark.is_attached
-
-// One character as it's printed.
-pub type Glyph { pub readonly char: Char, pub readonly width: CharWidth, pub readonly role: Role }
-  claim not acts_on_terminal(Int(@char))
-
-  // So leaving out a blank loses nothing that can be seen.
-  claim if @role.is_blank { @char == ' ' }
-
-pub const space = Glyph { char: ' ', width: 1, role: :space }
-
-// A piece of the table's frame.
-pub fn frame(char: Char) -> Glyph {
-  proved require char is '+' | '-' | '|' | ':'
-  claim result.char == char and result.width == 1
-
-  Glyph { char, width: 1, role: :letter }
-}
-
-pub spec fn total_width(glyphs: [Glyph]) -> Int { glyphs.sum(glyph => Int(glyph.width)) }
-
-pub fn width_of(glyphs: [Glyph]) -> Int {
-  // The claims on widths call this too, so they'd miss a slip in it.
-  claim result == total_width(glyphs)
-
-  glyphs.sum(glyph => Int(glyph.width))
-}
-
-pub spec fn is_harmless(text: [u8]) -> Bool {
-  is_utf8(text) and every code in utf8_chars(text) { not acts_on_terminal(code) }
-}
-
-pub fn text_of(glyphs: [Glyph]) -> Text {
-  claim utf8_chars(result) == glyphs.map(glyph => Int(glyph.char))
-  claim is_harmless(result)
-
-  var text = ""
-  for glyph in glyphs { text.push_char(glyph.char) }
-  text
-}
-
-// An attached glyph never comes first, or after a blank, which wrapping may leave out.
-pub spec fn has_every_base(glyphs: [Glyph]) -> Bool {
-  every at, glyph in glyphs {
-    if glyph.role.is_attached { at > 0 and not glyphs[at - 1].role.is_blank }
-  }
-}
-
-// A link stays with both its neighbors: it's a no-break character or a straight quote. This is kept
-// apart from the code's own list, so that a slip in that is caught.
-spec fn is_link(glyph: Glyph) -> Bool {
-  Int(glyph.char) is 0xa0 | 0x2007 | 0x202f | 0x2011 | 0x2060 | 0xfeff or glyph.char is '"' | '\''
-}
-
-spec fn ends_in_link(glyphs: [Glyph]) -> Bool {
-  last = glyphs.last() else return false
-  is_link(last) or last.role is :mark and ends_in_link(glyphs[..glyphs.size - 1])
-}
-
-// Whether the last word has nothing in it yet but narrow signs, such as -- or ("-.
-spec fn ends_in_signs(glyphs: [Glyph]) -> Bool {
-  last = glyphs.last() else return false
-  is_sign = not (last.char == ' ' or unicode.is_letter(last.char) or unicode.is_digit(last.char))
-  is_sign
-    and last.width < 2
-    and (last.role is :word_start or ends_in_signs(glyphs[..glyphs.size - 1]))
-}
-
-// Whether a word may start with `next` without being torn from what's before it.
-spec fn may_part(before: [Glyph], next: Glyph) -> Bool {
-  last = before.last() else return true
-  if last.role.is_blank or last.char == '\u{200b}' or next.char == ' ' { return true }
-  not (ends_in_link(before) or is_link(next) or ends_in_signs(before) and next.width < 2)
-}
-
-spec fn has_whole_words(glyphs: [Glyph]) -> Bool {
-  every at, glyph in glyphs {
-    match glyph.role {
-      :word_start => may_part(glyphs[..at], glyph)
-      :letter => at > 0 and not glyphs[at - 1].role.is_blank
-      else => true
-    }
-  }
-}
-
-pub spec fn shapes_of(glyphs: [Glyph]) -> [Shape] { glyphs.map(glyph => shape_of(glyph)) }
-
-spec fn shape_of(glyph: Glyph) -> Shape {
-  match glyph.role {
-    :line_break => :line_break
-    :mark => :mark(Int(glyph.char), glyph.width)
-    else => :plain(Int(glyph.char), glyph.width)
-  }
-}
+import ./whole_words { ends_in_link, ends_in_signs, has_whole_words }
 
 pub type Cell { pub readonly glyphs: List<Glyph> }
   claim has_every_base(@glyphs)
@@ -164,7 +61,7 @@ fn Builder.role_for(self, char: Char, next: Measure) -> Role {
 
   // What has no base is either an escape, which counts as a narrow character, or can't be seen.
   if @base is none and not last_cluster_takes_room(@glyphs) { return :letter }
-  before = @base else escape_start
+  before = @base else escapes.backslash
   follows_dash = before.kind is :dash and last.role is :letter
   if follows_dash and @has_letter_or_digit and unicode.is_letter(char) { return :word_start }
 
@@ -172,9 +69,6 @@ fn Builder.role_for(self, char: Char, next: Measure) -> Role {
     before.kind is :opening or next.kind is :closing or @punctuation.holds_latest
   if (before.is_wide or next.is_wide) and not strands_punctuation { :word_start } else { :letter }
 }
-
-// The backslash that an escape begins with.
-const escape_start = Measure { kind: :control, width: 1, doubt: :control }
 
 fn last_cluster_takes_room(glyphs: [Glyph]) -> Bool {
   glyphs.last_where(glyph => glyph.width > 0 or not glyph.role.is_attached) is some(found)
@@ -199,7 +93,10 @@ fn Builder.add(edit self, char: Char, continues_grapheme: Bool, rest: Str, ruler
   proved require @knows_word()
   claim @knows_word()
   claim if ruler.measure(char).kind is :mark {
-    @glyphs.last() == Glyph { char, width: ruler.measure(char).width, role: :mark }
+    @glyphs.last() is some(last)
+      and last.char == char
+      and last.width == ruler.measure(char).width
+      and last.role is :mark
   }
 
   claim shapes_of(@glyphs)
@@ -213,7 +110,6 @@ fn Builder.add(edit self, char: Char, continues_grapheme: Bool, rest: Str, ruler
   }
 
   measure = ruler.measure(char)
-  joined = Glyph { char, width: measure.width, role: :joined }
   @punctuation.add(measure, rest, ruler)
   match measure.kind {
     :space => {
@@ -221,25 +117,25 @@ fn Builder.add(edit self, char: Char, continues_grapheme: Bool, rest: Str, ruler
       @base = measure
     }
     :line_break => {
-      if not (@follows_cr and char == '\n') { @glyphs.push(Glyph { ..space, role: :line_break }) }
+      if not (@follows_cr and char == '\n') { @glyphs.push(line_break) }
       @base = none
     }
     :control => @add_escape(char)
     :mark => {
       @ensure_base(ruler)
-      @glyphs.push(Glyph { ..joined, role: :mark })
+      @glyphs.push(Glyph.new(char, measure.width, :mark))
     }
-    :invisible if @can_attach() => @glyphs.push(joined)
+    :invisible if @can_attach() => @glyphs.push(Glyph.new(char, measure.width, :joined))
     :invisible => {
       @start_cluster(char, measure)
       @base = none
     }
     :ordinary | :opening | :closing | :dash if @syllable.continues_with(char) and @can_attach() => {
-      @glyphs.push(joined)
+      @glyphs.push(Glyph.new(char, measure.width, :joined))
       @base = measure
     }
     :ordinary | :opening | :closing | :dash if continues_grapheme and @can_attach() => {
-      @glyphs.push(joined)
+      @glyphs.push(Glyph.new(char, measure.width, :joined))
       if @base is none { @base = measure }
     }
     :ordinary | :opening | :closing | :dash => @start_cluster(char, measure)
@@ -265,35 +161,19 @@ fn Builder.start_cluster(edit self, char: Char, measure: Measure) {
   proved require not acts_on_terminal(Int(char)) and @knows_word()
 
   role = @role_for(char, measure)
-  @glyphs.push(Glyph { char, width: measure.width, role })
+  @glyphs.push(Glyph.new(char, measure.width, role))
   @base = measure
   if role is :word_start { @has_letter_or_digit = false }
 }
 
-// An escape such as \x1b is one cluster, so that it's never split.
 fn Builder.add_escape(edit self, char: Char) {
   proved require @knows_word()
   claim shapes_of(@glyphs) == shapes_of(old @glyphs) + escape(Int(char))
 
-  @start_cluster('\\', escape_start)
-  code = Int(char)
-  @glyphs.push(escape_part(if code <= 0xff { 'x' } else { 'u' }))
-  if code > 0xff {
-    @glyphs.extend([hex_digit(code / 0x1000), hex_digit(code / 0x100 % 0x10)])
-  }
-
-  @glyphs.extend([hex_digit(code / 0x10 % 0x10), hex_digit(code % 0x10)])
+  @start_cluster('\\', escapes.backslash)
+  escapes.add_code(edit @glyphs, char)
   @base = none
 }
-
-fn escape_part(char: Char) -> Glyph {
-  proved require not acts_on_terminal(Int(char))
-
-  Glyph { char, width: 1, role: :joined }
-}
-
-// A proof can't tell which characters `Int.hex` returns.
-fn hex_digit(value: Int) -> Glyph { escape_part(Char("0123456789abcdef"[value])) }
 
 // A mark with no base would combine with the table's padding, or with an escape.
 fn Builder.ensure_base(edit self, ruler: Ruler) {
@@ -305,6 +185,6 @@ fn Builder.ensure_base(edit self, ruler: Ruler) {
     @start_cluster(dotted_circle, ruler.measure(dotted_circle))
   } else if not @can_attach() {
     // The mark is on a space, which wrapping now has to keep.
-    @glyphs[@glyphs.size - 1].role = :word_start
+    @glyphs[@glyphs.size - 1] = Glyph.new(' ', 1, :word_start)
   }
 }

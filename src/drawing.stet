@@ -1,7 +1,7 @@
 // Draws a table. Its frame is ASCII, since the box-drawing characters are of ambiguous width.
 import io
 import ./alignment { Alignment, Block, block_fits, block_for, fits }
-import ./cell { Glyph, frame, space, text_of, total_width, width_of }
+import ./glyph { Glyph, frame, space, text_of, total_width, width_of }
 import ./layout { Column, Slot, can_wrap, table_width }
 import ./numbers { Number }
 

@@ -1,5 +1,5 @@
 // How far a cell's lines get if each is as long as it can be. Only claims use this.
-import ./cell { Glyph, total_width }
+import ./glyph { Glyph, total_width }
 import ./wrapping { is_between_clusters }
 
 // Whether a line that begins at `start` has room to run on to `end`, and could end there.

@@ -1,6 +1,7 @@
 // Chooses which columns to show, and how wide each one is.
-import ./cell { Cell, width_of }
+import ./cell { Cell }
 import ./dropping { Need, ScreenWidth, column_frame, kept_columns, room_for, table_frame }
+import ./glyph { width_of }
 import ./line_counts { line_counts }
 import ./numbers { Numbers }
 import ./pieces { chunks_fit, clusters_fit, widest_chunk, widest_cluster }

@@ -1,4 +1,4 @@
-import ./cell { text_of }
+import ./glyph { text_of }
 import ./samples { Fragment, cell_of, column_of, number_column, text_from }
 import ./wrapping { wrap }
 

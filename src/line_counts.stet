@@ -1,6 +1,7 @@
 // Counts the lines that `wrap` makes of a cell at each of many widths, without reading the whole
 // cell again for each.
-import ./cell { Cell, Glyph, width_of }
+import ./cell { Cell }
+import ./glyph { Glyph, width_of }
 
 // Every width is taken through this many glyphs before the next ones, while they're in the cache.
 const block_size = 16_384

@@ -1,4 +1,4 @@
-import ./cell { width_of }
+import ./glyph { width_of }
 import ./samples { Fragment, cell_of, narrowest_for, text_from }
 import ./wrapping { wrap }
 

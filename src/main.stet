@@ -6,9 +6,10 @@ import io
 import system
 import unix { Terminal }
 import ./appearance { appearance }
-import ./cell { Cell, is_harmless, shapes_of, text_of }
+import ./cell { Cell }
 import ./drawing
 import ./dropping { ScreenWidth }
+import ./glyph { is_harmless, shapes_of, text_of }
 import ./layout { Column, Slot }
 import ./notes
 import ./numbers { DecimalMark, Number, Numbers, reads_as }

@@ -1,5 +1,5 @@
 // Tells the user what the table leaves out, and where a terminal may not line it up.
-import ./cell { is_harmless, text_of }
+import ./glyph { is_harmless, text_of }
 import ./layout { Column, Slot }
 import ./rows { Rows }
 import ./ruler { Ambiguous, Doubt, Ruler }

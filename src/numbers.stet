@@ -1,6 +1,7 @@
 // Tells which cells are numbers, and where their whole parts end.
 import ./appearance { appearance }
-import ./cell { Cell, Glyph, shapes_of, total_width, width_of }
+import ./cell { Cell }
+import ./glyph { Glyph, shapes_of, total_width, width_of }
 import ./number_grammar {
   end_trimmed, has_ends, has_parts, is_exponent, is_number, is_numeral, shown_part, start_trimmed,
 }

@@ -1,4 +1,4 @@
-import ./cell { text_of }
+import ./glyph { text_of }
 import ./ruler { Ambiguous }
 import ./samples { Fragment, cell_of, text_from }
 import ./wrapping { wrap }

@@ -2,7 +2,8 @@
 // - A cluster, which is a base and the glyphs that are attached to it. It's never split.
 // - A word, which is text with no place to break in it. It's only cut if its column is too narrow.
 // - A chunk, which is text between blanks, such as "Anne-Marie" or "山田太郎".
-import ./cell { Cell, Glyph, Role, total_width, width_of }
+import ./cell { Cell }
+import ./glyph { Glyph, Role, total_width, width_of }
 
 const no_limit = Int.max_value()
 

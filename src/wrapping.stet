@@ -1,6 +1,7 @@
 // Breaks a cell into lines.
-import ./cell { Cell, Glyph, has_every_base, total_width, width_of }
+import ./cell { Cell }
 import ./full_lines { after_blanks, after_lines, can_reach, longest_line, stays_ahead }
+import ./glyph { Glyph, has_every_base, total_width, width_of }
 import ./pieces { clusters_fit }
 
 pub spec fn without_blanks(glyphs: [Glyph]) -> [Glyph] {

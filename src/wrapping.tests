@@ -1,4 +1,4 @@
-import ./cell { text_of }
+import ./glyph { text_of }
 import ./samples { Fragment, cell_of, narrowest_for, text_from }
 
 fn wrapped(text: Str, width: Size) -> List<Text> {
