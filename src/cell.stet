@@ -1,12 +1,12 @@
 // A cell's text, measured and made safe to print, with the places where a line may start.
 import unicode
 import ./appearance { appearance, ends_in_base, ends_in_non_blank, escape, shapes_for }
+import ./breaking { Breaks }
 import ./escapes
-import ./glyph { Glyph, Role, has_every_base, line_break, shapes_of, space }
-import ./punctuation { Punctuation }
+import ./glyph { Glyph, has_every_base, line_break, shapes_of, space }
 import ./ruler { Measure, Ruler, acts_on_terminal, dotted_circle }
 import ./syllables { Syllable }
-import ./whole_words { ends_in_link, ends_in_signs, has_whole_words }
+import ./whole_words { has_whole_words }
 
 pub type Cell { pub readonly glyphs: List<Glyph> }
   claim has_every_base(@glyphs)
@@ -42,46 +42,12 @@ pub fn Cell.new(text: Str, ruler: Ruler) -> Cell {
 
 pub fn Cell.is_blank(self) -> Bool { @glyphs.all(glyph => glyph.role.is_blank) }
 
-// The no-break spaces, the non-breaking hyphen and the word joiners, and the straight quotes, which
-// may open or close.
-fn holds_neighbors(char: Char) -> Bool {
-  char is '\u{a0}' | '\u{2007}' | '\u{202f}' | '\u{2011}' | '\u{2060}' | '\u{feff}' | '"' | '\''
-}
-
-// A word ends at a blank or a zero-width space. Unless a no-break character holds it, it also ends
-// at a hyphen as in Anne-Marie but not --verbose or 2027-01. Chinese and Japanese have no spaces,
-// so it ends beside a wide character too, unless that would strand punctuation.
-fn Builder.role_for(self, char: Char, next: Measure) -> Role {
-  last = @glyphs.last() else return :word_start
-  if last.role.is_blank { return :word_start }
-
-  // A word that took no room would be left alone on a line, if the next one had to be cut.
-  if last.char == '\u{200b}' and last_cluster_takes_room(@glyphs) { return :word_start }
-  if @holds_next or holds_neighbors(char) { return :letter }
-
-  // What has no base is either an escape, which counts as a narrow character, or can't be seen.
-  if @base is none and not last_cluster_takes_room(@glyphs) { return :letter }
-  before = @base else escapes.backslash
-  follows_dash = before.kind is :dash and last.role is :letter
-  if follows_dash and @has_letter_or_digit and unicode.is_letter(char) { return :word_start }
-
-  strands_punctuation =
-    before.kind is :opening or next.kind is :closing or @punctuation.holds_latest
-  if (before.is_wide or next.is_wide) and not strands_punctuation { :word_start } else { :letter }
-}
-
-fn last_cluster_takes_room(glyphs: [Glyph]) -> Bool {
-  glyphs.last_where(glyph => glyph.width > 0 or not glyph.role.is_attached) is some(found)
-    and found.width > 0
-}
-
+// Groups a cell's characters into clusters, and asks breaking.stet which of those start a word.
 type Builder {
   glyphs: List<Glyph> = [],
   base: Measure? = none,  // of the character that a mark would combine with, if there is one
   follows_cr: Bool = false,
-  holds_next: Bool = false,  // after one that holds its neighbors, and any marks or invisible ones
-  has_letter_or_digit: Bool = false,  // in the word so far, not counting those of an escape
-  punctuation: Punctuation = Punctuation.new(),
+  breaks: Breaks = Breaks.new(),
   syllable: Syllable = Syllable {},
 }
   claim has_every_base(@glyphs)
@@ -110,7 +76,8 @@ fn Builder.add(edit self, char: Char, continues_grapheme: Bool, rest: Str, ruler
   }
 
   measure = ruler.measure(char)
-  @punctuation.add(measure, rest, ruler)
+  first_new = @glyphs.size
+  @breaks.look_ahead(measure, rest, ruler)
   match measure.kind {
     :space => {
       @glyphs.push(space)
@@ -143,27 +110,19 @@ fn Builder.add(edit self, char: Char, continues_grapheme: Bool, rest: Str, ruler
 
   @follows_cr = char == '\r'
   @syllable.add(char, measure)
-  passes_hold_on = measure.kind is :mark or measure.kind is :invisible and char != '\u{200b}'
-  @holds_next = holds_neighbors(char) or @holds_next and passes_hold_on
-  @has_letter_or_digit =
-    @can_attach() and (@has_letter_or_digit or unicode.is_letter(char) or unicode.is_digit(char))
+  @breaks.add(char, measure, starts_word: @glyphs.get(first_new)?.role == :word_start)
 }
 
-// The fields that `role_for` goes by only have to agree with the glyphs between characters.
-spec fn Builder.knows_word(self) -> Bool {
-  (@holds_next or not ends_in_link(@glyphs))
-    and not (ends_in_signs(@glyphs) and (@has_letter_or_digit or @base?.is_wide == true))
-}
+spec fn Builder.knows_word(self) -> Bool { @breaks.agrees_with(@glyphs, @base) }
 
 fn Builder.can_attach(self) -> Bool { @glyphs.last() is some(last) and not last.role.is_blank }
 
 fn Builder.start_cluster(edit self, char: Char, measure: Measure) {
   proved require not acts_on_terminal(Int(char)) and @knows_word()
 
-  role = @role_for(char, measure)
-  @glyphs.push(Glyph.new(char, measure.width, role))
+  starts_word = @breaks.may_break_before(char, measure, @glyphs, @base)
+  @glyphs.push(Glyph.new(char, measure.width, if starts_word { :word_start } else { :letter }))
   @base = measure
-  if role is :word_start { @has_letter_or_digit = false }
 }
 
 fn Builder.add_escape(edit self, char: Char) {

@@ -1,4 +1,4 @@
-import ./glyph { text_of, width_of }
+import ./glyph { Role, text_of, width_of }
 import ./samples { Fragment, cell_of, narrowest_for, text_from }
 
 // Shows a cell with / before each word, and · between the clusters of a word.
