@@ -16,7 +16,7 @@ pub fn Cell.new(text: Str, ruler: Ruler) -> Cell {
   claim shapes_of(result.glyphs) == appearance(text.chars.remaining(), ruler)
 
   // The characters come from the text itself, since nothing proves that its graphemes add up to it.
-  var builder = Builder {}, graphemes = unicode.graphemes(text), bytes_left = 0, rest = text
+  var builder = Builder {}, rest = text, graphemes = unicode.graphemes(text)
   builder.glyphs.reserve(text.char_count())
   spec var done: List<Char> = []
   for char in text.chars {
@@ -26,12 +26,12 @@ pub fn Cell.new(text: Str, ruler: Ruler) -> Cell {
     invariant builder.can_attach() == ends_in_non_blank(done, ruler)
     invariant builder.follows_cr == (done.last() == '\r')
 
-    continues_grapheme = bytes_left > 0
+    // The graphemes are only ahead of `rest` in the middle of one.
+    continues_grapheme = graphemes.rest.size < rest.size
     if not continues_grapheme {
-      bytes_left = graphemes.next()?.size else panic("every character is in a grapheme")
+      _ = graphemes.next() else panic("every character is in a grapheme")
     }
 
-    bytes_left -= char.utf8_size()
     rest = rest[char.utf8_size()..]
     builder.add(char, continues_grapheme, rest, ruler)
     spec done = done + [char]
