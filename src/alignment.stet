@@ -1,6 +1,6 @@
 // Places a cell's lines between the sides of its column.
+import ./column { Column, has_room }
 import ./glyph { Glyph, total_width }
-import ./layout { Column, has_room }
 import ./wrapping { wrap }
 
 pub type Alignment = indented(Size) | right

@@ -1,8 +1,8 @@
 // Draws a table. Its frame is ASCII, since the box-drawing characters are of ambiguous width.
 import io
 import ./alignment { Alignment, Block, block_fits, block_for, fits }
+import ./column { Column, Slot, can_wrap, table_width }
 import ./glyph { Glyph, frame, space, text_of, total_width, width_of }
-import ./layout { Column, Slot, can_wrap, table_width }
 import ./numbers { Number }
 
 // Passes the table to `print` a line at a time. Every column has to have the same number of cells.

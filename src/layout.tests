@@ -1,37 +1,14 @@
 import ./glyph { text_of }
-import ./samples { Fragment, cell_of, column_of, number_column, text_from }
+import ./minimums { minimum_width }
+import ./samples { Fragment, column_of, number_column, text_from }
 import ./wrapping { wrap }
 
 fn placed(columns: [Column], screen: ScreenWidth) -> List<(Int, Int)> {
   lay_out(columns, screen).map(slot => (slot.column, slot.width))
 }
 
-test "a column's minimum is its widest chunk, up to twelve cells" {
-  expect minimum_width(column_of(["name", "山田太郎 Jo"]), 80) == 8
-  expect minimum_width(column_of(["Donaudampfschifffahrt"]), 80) == 12
-  expect minimum_width(column_of([""]), 80) == 1
-}
-
-test "a space, a tab or a line break ends a chunk for the minimum, and nothing else does" {
-  for blank in [" ", "\t", "\n", "\r", "\r\n", "\u{2028}", "\u{2029}"] {
-    expect minimum_width(column_of(["one{blank}four"]), 80) == 4
-  }
-
-  for link in ["-", "\u{a0}", "x\u{200b}", " \u{301}"] {
-    expect minimum_width(column_of(["one{link}four"]), 80) == 8
-  }
-}
-
 test "a column of short lines isn't dropped as if they were one chunk" {
   expect placed([column_of(["id"]), column_of(["one\ntwo\nsix"])], 12) == [(0, 2), (1, 3)]
-}
-
-test "a chunk or an escape counts toward the minimum, however far down it is" {
-  row = each(0, 100, 4999)
-  var cells = List.filled(5000, cell_of("a"))
-  cells[row] = cell_of("Kyoto\x1b")
-  expect minimum_width(Column { cells }, 80) == 9
-  expect minimum_width(Column { cells, minimum: 1 }, 80) == 4
 }
 
 test "a long word is cut sooner than fail on a narrow screen" {
@@ -52,12 +29,6 @@ test "a number column has room for its widest head beside its widest tail" {
   expect lay_out([amounts], 20) fails TooNarrow { needed: 21 }
   expect placed([column_of(["id"]), amounts], 25) == [(0, 2)]
   expect placed([column_of(["id"]), amounts], 26) == [(0, 2), (1, 17)]
-}
-
-test "a number column's minimum is never less than another column's would be" {
-  expect minimum_width(number_column(["amount", "1.5"]), 80) == 6
-  expect minimum_width(Column { ..number_column(["n", "1.5"]), minimum: 9 }, 80) == 9
-  expect minimum_width(Column { ..number_column(["n", "1", "\x1b"]), minimum: 1 }, 80) == 4
 }
 
 test "the width that numbers need isn't given to another column to keep the table short" {
@@ -84,7 +55,7 @@ test "on the widest screen, a long cell that fits isn't wrapped" {
     == [(0, 2), (1, 65_526)]
 }
 
-fn capped(column: Column, maximum: ScreenWidth) -> Column { Column { ..column, maximum } }
+fn capped(column: Column, cap: ScreenWidth) -> Column { Column { ..column, cap } }
 
 test "a column wraps to its cap, and stays narrower if it needs less" {
   words = column_of(["one two six ten"])
@@ -139,7 +110,7 @@ fn table_height(columns: [Column], left: Size, right: Size) -> Int {
 
 fn check_is_shortest(texts: [[List<Fragment>; 3]; 2], caps: [Cap?; 2], spare: Spare) {
   columns = List.filled_by(2, at => {
-    Column { ..column_of(texts[at].map(cell => text_from(cell))), maximum: caps[at] }
+    Column { ..column_of(texts[at].map(cell => text_from(cell))), cap: caps[at] }
   })
 
   left = minimum_width(columns[0], 80)

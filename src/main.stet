@@ -6,11 +6,13 @@ import io
 import system
 import unix { Terminal }
 import ./appearance { appearance }
+import ./caps { first_conflict }
 import ./cell { Cell }
+import ./column { Column, Slot }
 import ./drawing
 import ./dropping { ScreenWidth }
 import ./glyph { is_harmless, shapes_of, text_of }
-import ./layout { Column, Slot }
+import ./layout
 import ./notes
 import ./numbers { DecimalMark, Number, Numbers, reads_as }
 import ./preferences { Preference }
@@ -32,15 +34,14 @@ data Options {
   // a column's priority (default: 0), of which the lowest is dropped first
   priorities: List<Preference>,
   minimums: List<Preference>,     // a column's least width (default: its longest word, up to 12)
-  maximums: List<Preference>,     // a column's greatest width (default: none)
+  caps: List<Preference>,         // a column's greatest width (default: none)
   number_headings: List<Text>,    // a column whose numbers are lined up, and never cut
   find_numbers: Bool,             // do the same for every column that's mostly numbers
   decimal: DecimalMark = :point,  // the decimal mark in those columns
 }
   where minimums.all(minimum => ScreenWidth.of(minimum.value) is not none),
     "--min has to be from 1 to 65535",
-    maximums.all(maximum => ScreenWidth.of(maximum.value) is not none),
-    "--max has to be from 1 to 65535"
+    caps.all(cap => ScreenWidth.of(cap.value) is not none), "--max has to be from 1 to 65535"
 
 Options is cli.Cli {
   file as "FILE",
@@ -49,7 +50,7 @@ Options is cli.Cli {
   ambiguous as "--ambiguous",
   priorities as "-p --priority HEADING=N",
   minimums as "-m --min HEADING=N",
-  maximums as "--max HEADING=N",
+  caps as "--max HEADING=N",
   number_headings as "-n --number HEADING",
   decimal as "--decimal"
 }
@@ -106,7 +107,7 @@ fn columns_of(texts: Rows, ruler: Ruler, options: Options) -> List<Column> {
 
   priorities = preferences.for_columns(options.priorities, texts[0])
   minimums = preferences.for_columns(options.minimums, texts[0])
-  maximums = preferences.for_columns(options.maximums, texts[0])
+  caps = preferences.for_columns(options.caps, texts[0])
   named = preferences.named_columns(options.number_headings, texts[0])
   List.filled_by(texts[0].size, at => {
     cells = texts.map(row => Cell.new(row[at], ruler))
@@ -116,13 +117,7 @@ fn columns_of(texts: Rows, ruler: Ruler, options: Options) -> List<Column> {
       if named.has(at) or found.are_most_of(cells) { numbers = found }
     }
 
-    Column {
-      cells,
-      priority: priorities[at] else 0,
-      minimum: minimums[at],
-      maximum: maximums[at],
-      numbers,
-    }
+    Column { cells, priority: priorities[at] else 0, minimum: minimums[at], cap: caps[at], numbers }
   })
 }
 
@@ -193,9 +188,7 @@ fn run(options: Options) {
   texts = rows.parse(io.reader_or_stdin(options.file?.path()).read_all(), options.format)
   ruler = Ruler.new(chars_in(texts), options.ambiguous)
   columns = columns_of(texts, ruler, options)
-  if layout.first_conflict(columns) is some(at) {
-    fail MinAboveMax { label: notes.label(columns, at) }
-  }
+  if first_conflict(columns) is some(at) { fail MinAboveMax { label: notes.label(columns, at) } }
 
   slots = layout.lay_out(columns, screen)
   table_notes = notes.dropped_columns(columns, slots)

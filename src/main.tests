@@ -178,20 +178,19 @@ test "each dropped column is noted, and its characters aren't" with scenarios {
 type Length = Int where 1 <= it <= 15
 type Rank = Int where -1 <= it <= 1
 type Screen = Int where 1 <= it <= 60
-data Sample { word: Length, priority: Rank?, minimum: Length?, maximum: Length? }
+data Sample { word: Length, priority: Rank?, minimum: Length?, cap: Length? }
 
 fn Sample.room(self, screen: Screen) -> Int {
-  3 + (@minimum else max(min(min(@word, 12), min(screen - 4, @maximum else 12)), 1))
+  3 + (@minimum else max(min(min(@word, 12), min(screen - 4, @cap else 12)), 1))
 }
 
-fn Sample.is_refused(self) -> Bool { (@minimum else 1) > (@maximum else 65_535) }
+fn Sample.is_refused(self) -> Bool { (@minimum else 1) > (@cap else 65_535) }
 
 test "the command drops what a plain model does" (drawn: [Sample; 4], screen: Screen)
     with scenarios {
   // Many of the caps are refused, so each table is also tried without them.
   has_caps = each(false, true)
-  samples =
-    drawn.map(sample => Sample { ..sample, maximum: if has_caps { sample.maximum } else { none } })
+  samples = drawn.map(sample => Sample { ..sample, cap: if has_caps { sample.cap } else { none } })
   var kept: List<Int> = [0, 1, 2, 3], options = "-w {screen}"
   while 1 + kept.sum(at => samples[at].room(screen)) > screen {
     lowest =
@@ -202,7 +201,7 @@ test "the command drops what a plain model does" (drawn: [Sample; 4], screen: Sc
   for at, sample in samples {
     if sample.priority is some(priority) { options.add(" -p {at}={priority}") }
     if sample.minimum is some(minimum) { options.add(" -m {at}={minimum}") }
-    if sample.maximum is some(maximum) { options.add(" --max {at}={maximum}") }
+    if sample.cap is some(cap) { options.add(" --max {at}={cap}") }
   }
 
   cells = samples.map(sample => "\"a {"x".repeat(sample.word)}\nb\"")
@@ -450,7 +449,7 @@ test "the most important column's words are kept whole first, or else the leftmo
 }
 
 type WordLength = Int where 1 <= it <= 24
-data Prose { words: [WordLength; 3], priority: Rank, maximum: WordLength? }
+data Prose { words: [WordLength; 3], priority: Rank, cap: WordLength? }
 
 test "a word is printed whole if its cap and the unused width can hold it" (
   drawn: [Prose; 3],
@@ -464,7 +463,7 @@ test "a word is printed whole if its cap and the unused width can hold it" (
   var options = "-w {screen + 20}"
   for at, prose in drawn {
     options.add(" -p {at}={prose.priority}")
-    if prose.maximum is some(maximum) { options.add(" --max {at}={maximum}") }
+    if prose.cap is some(cap) { options.add(" --max {at}={cap}") }
   }
 
   with_tool(() => {
@@ -474,7 +473,7 @@ test "a word is printed whole if its cap and the unused width can hold it" (
     for heading in lines[1].trim_chars("|").split('|') {
       at = heading.trim().to_int() else panic("a heading is its column's position")
       for word in words[at] {
-        if word.size <= min(heading.size - 2 + unused, drawn[at].maximum else word.size) {
+        if word.size <= min(heading.size - 2 + unused, drawn[at].cap else word.size) {
           expect outcome.stdout.contains(word)
         }
       }

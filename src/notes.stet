@@ -1,6 +1,6 @@
 // Tells the user what the table leaves out, and where a terminal may not line it up.
+import ./column { Column, Slot }
 import ./glyph { is_harmless, text_of }
-import ./layout { Column, Slot }
 import ./rows { Rows }
 import ./ruler { Ambiguous, Doubt, Ruler }
 import ./unicode_data { UnicodeData }

@@ -1,7 +1,7 @@
 // Helpers that the tests of several modules share.
 import ./cell { Cell }
+import ./column { Column }
 import ./dropping { ScreenWidth }
-import ./layout { Column }
 import ./numbers { Number, Numbers }
 import ./ruler { Ambiguous, Ruler }
 

@@ -1,19 +1,19 @@
 // Gives the width that's left on the screen to the columns whose words would be cut.
+import ./caps { within_cap }
+import ./column { Column, Slot, can_wrap, table_width }
 import ./dropping { ScreenWidth, column_frame, table_frame }
-import ./layout { Column, Slot, can_wrap, table_width }
 import ./pieces { fits_words_up_to, has_word_of, widest_word_up_to }
 import ./wrapping { wider_is_no_taller, wrap }
 
 // A word is only wider than its column if its cap, or the screen's `unused` width, can't hold it.
 pub spec fn cuts_only_what_it_must(column: Column, width: Int, unused: Int) -> Bool {
-  limit = if column.maximum is some(cap) { min(cap, width + unused) } else { width + unused }
+  limit = if column.cap is some(cap) { min(cap, width + unused) } else { width + unused }
   every cell in column.cells { fits_words_up_to(cell.glyphs, width, limit) }
 }
 
 // Whether the column is just as wide as one of its words, and within its cap.
 spec fn is_wide_as_a_word(column: Column, width: Int) -> Bool {
-  width <= (column.maximum else width)
-    and any cell in column.cells { has_word_of(cell.glyphs, width) }
+  width <= (column.cap else width) and any cell in column.cells { has_word_of(cell.glyphs, width) }
 }
 
 pub fn widened_for_words(columns: [Column], slots: [Slot], screen: ScreenWidth) -> List<Slot> {
@@ -78,7 +78,7 @@ fn width_for_words(column: Column, width: Size, unused: Size) -> Size {
   claim result == width or is_wide_as_a_word(column, result)
   claim cuts_only_what_it_must(column, result, width + unused - result)
 
-  limit = min(width + unused, column.maximum else width + unused)
+  limit = within_cap(column, width + unused)
   if limit <= width { return width }
   max(width, widest_word_up_to(column.cells, limit))
 }

@@ -13,8 +13,8 @@ test "a column is widened for the widest word that can fit, in its heading or a 
   expect widths_for([column], 2, each(3..=4)) == [5]
   expect widths_for([column], 2, each(5..=9)) == [7]
   expect widths_for([column], 2, each(10, 60_000)) == [12]
-  expect widths_for([Column { ..column, maximum: 11 }], 2, 80) == [7]
-  expect widths_for([Column { ..column, maximum: 1 }], 2, 80) == [2]
+  expect widths_for([Column { ..column, cap: 11 }], 2, 80) == [7]
+  expect widths_for([Column { ..column, cap: 1 }], 2, 80) == [2]
 }
 
 test "a word ends wherever a line may break" {
@@ -35,14 +35,14 @@ test "the highest and the lowest priorities that can be given are in order too" 
 type Length = Int where 1 <= it <= 12
 type Rank = Int where -1 <= it <= 1
 type Spare = Int where 0 <= it <= 25
-data Sample { words: [Length; 3], priority: Rank, maximum: Length? }
+data Sample { words: [Length; 3], priority: Rank, cap: Length? }
 
 test "columns are widened as a plain model widens them" (samples: [Sample; 4], spare: Spare) {
   var expected = List.filled(4, 3), unused: Int = spare
   for priority in [1, 0, -1] {
     for at, sample in samples {
       if sample.priority != priority { continue }
-      allowed = sample.words.filter(word => 3 < word <= min(3 + unused, sample.maximum else 12))
+      allowed = sample.words.filter(word => 3 < word <= min(3 + unused, sample.cap else 12))
       expected[at] = allowed.max() else 3
       unused -= expected[at] - 3
     }
@@ -51,7 +51,7 @@ test "columns are widened as a plain model widens them" (samples: [Sample; 4], s
   columns = samples.map(sample => Column {
     cells: [cell_of(sample.words.map(word => "x".repeat(word)).join(" "))],
     priority: sample.priority,
-    maximum: sample.maximum,
+    cap: sample.cap,
   })
 
   expect widths_for(columns, 3, spare) == expected
