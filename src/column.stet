@@ -20,6 +20,13 @@ pub spec fn table_width(slots: [Slot]) -> Int {
   table_frame + slots.sum(slot => slot.width + column_frame)
 }
 
+// The width that's left on the screen.
+pub fn unused_width(slots: [Slot], screen: ScreenWidth) -> Int {
+  claim result == screen - table_width(slots)
+
+  screen - table_frame - slots.sum(slot => slot.width + column_frame)
+}
+
 // Whether the column can be wrapped to `width` at all, with any numbers lined up.
 pub spec fn has_room(column: Column, width: Int) -> Bool {
   every cell in column.cells { clusters_fit(cell.glyphs, width) }

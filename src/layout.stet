@@ -1,6 +1,6 @@
 // Chooses which columns to show, and how wide each one is.
 import ./caps { has_conflict, keeps_to_cap, within_cap }
-import ./column { Column, Slot, can_wrap, has_room, table_width }
+import ./column { Column, Slot, can_wrap, has_room, table_width, unused_width }
 import ./dropping { Need, ScreenWidth, column_frame, kept_columns, room_for, table_frame }
 import ./glyph { width_of }
 import ./line_counts { line_counts }
@@ -41,32 +41,21 @@ pub fn lay_out(columns: [Column], screen: ScreenWidth) -> List<Slot> {
   // It only fails if no column is kept.
   claim succeeds == kept_columns(needs_of(columns, screen), screen).has(true)
 
-  needs = needs_of(columns, screen)
-  narrowest = slots_at_minimum(needs, screen)
-  if narrowest.is_empty() {
-    first = needs.max_by(need => need.priority) else panic("a table has a column")
-    fail TooNarrow { needed: table_frame + first.minimum + column_frame }
-  }
-
-  spare = screen - table_frame - narrowest.sum(slot => slot.width + column_frame)
-  extras =
-    sharing.share(narrowest.map(slot => heights(columns[slot.column], slot.width, spare)), spare)
-  var slots = List<Slot>()
-  for at, slot in narrowest {
-    invariant table_width(slots) == table_width(narrowest[..at]) + extras[..at].sum()
-    invariant every done in slots { keeps_to_cap(columns[done.column], done.width) }
-
-    prove keeps_to_cap(columns[slot.column], slot.width)
-    prove if columns[slot.column].cap is some(cap) { extras[at] <= max(cap - slot.width, 0) }
-    slots.push(Slot { ..slot, width: slot.width + extras[at] })
-  }
-
-  widened_for_words(columns, slots, screen)
+  narrowest = kept_at_minimum(needs_of(columns, screen), screen)
+  shortest = with_width_shared(columns, narrowest, screen)
+  widened_for_words(columns, shortest, screen)
 }
 
-fn slots_at_minimum(needs: [Need], screen: ScreenWidth) -> List<Slot> {
-  claim table_width(result) <= screen and follows_needs(result, needs, screen)
-  claim every slot in result { slot.width == needs[slot.column].minimum }
+// Drops the columns that there's no room for, and gives each of the others its minimum.
+fn kept_at_minimum(needs: [Need], screen: ScreenWidth) -> List<Slot> {
+  claim succeeds == kept_columns(needs, screen).has(true)
+  claim if succeeds {
+    table_width(result) <= screen and follows_needs(result, needs, screen)
+  }
+
+  claim if succeeds {
+    every slot in result { slot.width == needs[slot.column].minimum }
+  }
 
   is_kept = kept_columns(needs, screen)
   var slots = List<Slot>()
@@ -77,7 +66,38 @@ fn slots_at_minimum(needs: [Need], screen: ScreenWidth) -> List<Slot> {
     if is_kept[column] { slots.push(Slot { column, width: need.minimum }) }
   }
 
+  if slots.is_empty() {
+    first = needs.max_by(need => need.priority) else panic("a table has a column")
+    fail TooNarrow { needed: table_frame + first.minimum + column_frame }
+  }
+
   slots
+}
+
+// Shares the width that's left among the columns, to keep the table short.
+fn with_width_shared(columns: [Column], slots: [Slot], screen: ScreenWidth) -> List<Slot> {
+  proved require table_width(slots) <= screen and can_wrap(columns, slots)
+  claim result.size == slots.size and table_width(result) <= screen
+
+  // No column is narrowed, and none is widened past its cap.
+  claim every at, slot in result {
+    slot.column == slots[at].column
+      and slot.width >= slots[at].width
+      and (slot.width == slots[at].width
+        or slot.width <= (columns[slot.column].cap else slot.width))
+  }
+
+  spare = unused_width(slots, screen)
+  extras = sharing.share(slots.map(slot => heights(columns[slot.column], slot.width, spare)), spare)
+  var shared = List<Slot>()
+  for at, slot in slots {
+    invariant table_width(shared) == table_width(slots[..at]) + extras[..at].sum()
+
+    prove if columns[slot.column].cap is some(cap) { extras[at] <= max(cap - slot.width, 0) }
+    shared.push(Slot { ..slot, width: slot.width + extras[at] })
+  }
+
+  shared
 }
 
 fn heights(column: Column, minimum: Size, spare: Size) -> sharing.Heights {

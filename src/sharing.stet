@@ -21,12 +21,12 @@ pub fn share(columns: [Heights], spare: Size, effort: Size = default_effort) -> 
 
   // Squaring favors the tall cells, which are the ones that decide a row's height.
   costs = columns.map(cells => Staircase.sum_of_powers(cells, 2))
-  guess = widened(List.filled(columns.size, 0), costs, spare)
+  guess = shared_greedily(List.filled(columns.size, 0), costs, spare)
   best = shortest(columns, rows_that_can_shrink(columns), guess, spare, effort)
 
   // Width that saves a column no line is given to one where it does, even if the row is no shorter.
   trimmed = List.filled_by(best.size, column => costs[column].step_at(best[column]).extra)
-  widened(trimmed, costs, spare)
+  shared_greedily(trimmed, costs, spare)
 }
 
 // All the ways to share in which each column's extra width is from `low` to `high`.
@@ -74,8 +74,8 @@ fn shortest(
 
   // A search that's cut short stays near its guess, in which one huge cell may have taken the width
   // that many rows need. So this also tries a share that counts every line alike.
-  line_counts = columns.map(cells => Staircase.sum_of_powers(cells, 1))
-  other = widened(List.filled(columns.size, 0), line_counts, spare)
+  unsquared_costs = columns.map(cells => Staircase.sum_of_powers(cells, 1))
+  other = shared_greedily(List.filled(columns.size, 0), unsquared_costs, spare)
   if height(columns, rows, other) < best_height { other } else { best }
 }
 
@@ -120,7 +120,7 @@ fn height(columns: [Heights], rows: [Size], extras: [Size]) -> Int {
 data Offer { column: Size, added: Size, gain_per_cell: F64 }
 
 // Keeps widening the column whose cost falls the most for each cell that it's given.
-fn widened(start: [Size], costs: [Staircase], spare: Size) -> List<Size> {
+fn shared_greedily(start: [Size], costs: [Staircase], spare: Size) -> List<Size> {
   proved require start.size == costs.size and start.sum() <= spare
   claim result.size == start.size and result.sum() <= spare
   claim every at, extra in result { extra == start[at] or not costs[at].is_flat_after(extra - 1) }

@@ -85,9 +85,9 @@ test "no width is left unused that would save a cell a line" (rows: List<[Length
 // taller.
 test "a table with too many columns to search is still as short as can be" {
   widths = List.filled_by(40, at => 2 + at * 7 % 11)
-  line_counts = [1, 3, 2, 1, 2]
+  row_heights = [1, 3, 2, 1, 2]
   spare = widths.sum() - widths.size
-  columns = widths.map(width => heights_of(line_counts.map(count => count * width), spare))
+  columns = widths.map(width => heights_of(row_heights.map(height => height * width), spare))
   expect share(columns, spare, each(0, 100_000)).map(extra => extra + 1) == widths
 }
 

@@ -1,7 +1,7 @@
 // Gives the width that's left on the screen to the columns whose words would be cut.
 import ./caps { within_cap }
-import ./column { Column, Slot, can_wrap, table_width }
-import ./dropping { ScreenWidth, column_frame, table_frame }
+import ./column { Column, Slot, can_wrap, table_width, unused_width }
+import ./dropping { ScreenWidth }
 import ./pieces { fits_words_up_to, has_word_of, widest_word_up_to }
 import ./wrapping { wider_is_no_taller, wrap }
 
@@ -40,8 +40,7 @@ pub fn widened_for_words(columns: [Column], slots: [Slot], screen: ScreenWidth) 
     wider_is_no_taller(cell, slots[at].width, slot.width)
   }
 
-  var widened = copy slots
-  var unused = screen - table_frame - slots.sum(slot => slot.width + column_frame)
+  var widened = copy slots, unused = unused_width(slots, screen)
   order = most_important_first(columns, slots)
   for turn, at in order {
     invariant widened.size == slots.size and 0 <= unused == screen - table_width(widened)

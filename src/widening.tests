@@ -1,3 +1,4 @@
+import ./dropping { column_frame, table_frame }
 import ./samples { cell_of, column_of }
 
 // Every column starts `width` wide.
