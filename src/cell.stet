@@ -144,6 +144,7 @@ fn Builder.ensure_base(edit self, ruler: Ruler) {
     @start_cluster(dotted_circle, ruler.measure(dotted_circle))
   } else if not @can_attach() {
     // The mark is on a space, which wrapping now has to keep.
-    @glyphs[@glyphs.size - 1] = Glyph.new(' ', 1, :word_start)
+    edit last = @glyphs[@glyphs.size - 1]
+    last = Glyph.new(last.char, last.width, :word_start)
   }
 }
