@@ -67,36 +67,13 @@ pub fn row_lines(columns: [Column], slots: [Slot], row: Size) -> List<List<Glyph
   proved require can_wrap(columns, slots)
   claim every line in result { width_of(line) == table_width(slots) }
   claim shows_row(result, blocks_in(columns, slots, row), slots)
-
-  // Each number is whole on the row's first line, and where its whole part ends on the screen
-  // doesn't depend on the row.
-  claim every at, slot in slots {
-    if columns[slot.column].numbers is some(numbers) and numbers.by_row[row] is some(number) {
-      shows_number(
-        result[0],
-        number,
-        table_width(slots[..at]) + 1 + slot.width - numbers.widest_tail,
-      )
-    }
+  claim every at in 0..slots.size { lines_up_number(result[0], columns, slots, row, at) } by {
+    number_lines_up(blocks_in(columns, slots, row), columns, slots, row, at)
   }
 
-  cells = blocks_in(columns, slots, row)
-  prove every at, slot in slots {
-    if columns[slot.column].numbers is some(numbers) and numbers.by_row[row] is some(number) {
-      shows_number(
-        line_of(cells, slots, 0, slots.size),
-        number,
-        table_width(slots[..at]) + 1 + slot.width - numbers.widest_tail,
-      )
-    }
-  } by {
-    if columns[slot.column].numbers is some(numbers) and numbers.by_row[row] is some(number) {
-      number_is_shown(cells, slots, at, number, slots.size)
-    }
-  }
-
-  height = max(cells.map(cell => cell.lines.size).max() else 0, 1)
-  List.filled_by(height, number => row_line(cells, slots, number))
+  blocks = blocks_in(columns, slots, row)
+  height = max(blocks.map(block => block.lines.size).max() else 0, 1)
+  List.filled_by(height, line_index => row_line(blocks, slots, line_index))
 }
 
 pub fn blocks_in(columns: [Column], slots: [Slot], row: Size) -> List<Block> {
@@ -110,10 +87,27 @@ pub fn blocks_in(columns: [Column], slots: [Slot], row: Size) -> List<Block> {
 }
 
 // A row is just as tall as its tallest cell, or one line if they're all empty.
-pub spec fn shows_row(lines: [List<Glyph>], cells: [Block], slots: [Slot]) -> Bool {
-  every cell in cells { cell.lines.size <= lines.size }
-    and (lines.size == 1 or lines.size > 1 and any cell in cells { cell.lines.size == lines.size })
-    and every number, line in lines { line == line_of(cells, slots, number, slots.size) }
+pub spec fn shows_row(lines: [List<Glyph>], blocks: [Block], slots: [Slot]) -> Bool {
+  every block in blocks { block.lines.size <= lines.size }
+    and (lines.size == 1
+      or lines.size > 1 and any block in blocks { block.lines.size == lines.size })
+    and every line_index, line in lines { line == line_of(blocks, slots, line_index, slots.size) }
+}
+
+// Whether the row's number in the slot at `at`, if it has one there, is whole on this line. Where
+// its whole part ends on the screen doesn't depend on the row.
+spec fn lines_up_number(
+  line: [Glyph],
+  columns: [Column],
+  slots: [Slot],
+  row: Int,
+  at: Int,
+) -> Bool {
+  slot = slots.get(at) else return false
+  column = columns.get(slot.column) else return false
+  if column.numbers is some(numbers) and numbers.by_row.get(row) is some(some(number)) {
+    shows_number(line, number, table_width(slots[..at]) + 1 + slot.width - numbers.widest_tail)
+  }
 }
 
 // Whether the line has all of the number, with its whole part ending `place` cells from the left.
@@ -126,12 +120,12 @@ spec fn shows_number(line: [Glyph], number: Number, place: Int) -> Bool {
 
 // A row's line has that line of each cell, from left to right, and nothing else but the frame.
 // This returns it as far as the end of the first `count` columns.
-spec fn line_of(cells: [Block], slots: [Slot], number: Int, count: Int) -> [Glyph] {
-  border = frame(if number == 0 { '|' } else { ':' })
-  if not 0 < count <= min(slots.size, cells.size) { return [border] }
-  cell = cells[count - 1]
-  text = padded(cell.lines.get(number) else [], cell.alignment, slots[count - 1].width)
-  line_of(cells, slots, number, count - 1) + text + [border]
+spec fn line_of(blocks: [Block], slots: [Slot], line_index: Int, count: Int) -> [Glyph] {
+  border = frame(if line_index == 0 { '|' } else { ':' })
+  if not 0 < count <= min(slots.size, blocks.size) { return [border] }
+  block = blocks[count - 1]
+  text = padded(block.lines.get(line_index) else [], block.alignment, slots[count - 1].width)
+  line_of(blocks, slots, line_index, count - 1) + text + [border]
 }
 
 spec fn padded(text: [Glyph], alignment: Alignment, width: Int) -> [Glyph] {
@@ -145,52 +139,63 @@ spec fn padded(text: [Glyph], alignment: Alignment, width: Int) -> [Glyph] {
 
 spec fn spaces(count: Int) -> [Glyph] { range_list(0, count).map(_ => space) }
 
-proof fn number_is_shown(cells: [Block], slots: [Slot], at: Int, number: Number, count: Int) {
-  require 0 <= at < count <= slots.size and cells.size == slots.size
-  require every each_at, cell in cells { block_fits(cell, slots[each_at].width) }
-  require cells[at].lines == [number.text.glyphs[..]]
-  claim if cells[at].alignment is :indented(indent) {
+proof fn number_lines_up(blocks: [Block], columns: [Column], slots: [Slot], row: Size, at: Size) {
+  require can_wrap(columns, slots) and at < slots.size and blocks.size == slots.size
+  require every each_at, block in blocks { block_fits(block, slots[each_at].width) }
+  require blocks[at] == block_for(columns[slots[at].column], row, slots[at].width)
+  claim lines_up_number(line_of(blocks, slots, 0, slots.size), columns, slots, row, at)
+
+  if columns[slots[at].column].numbers?.by_row.get(row) is some(some(number)) {
+    number_is_shown(blocks, slots, at, number, slots.size)
+  }
+}
+
+proof fn number_is_shown(blocks: [Block], slots: [Slot], at: Int, number: Number, count: Int) {
+  require 0 <= at < count <= slots.size and blocks.size == slots.size
+  require every each_at, block in blocks { block_fits(block, slots[each_at].width) }
+  require blocks[at].lines == [number.text.glyphs[..]]
+  claim if blocks[at].alignment is :indented(indent) {
     shows_number(
-      line_of(cells, slots, 0, count),
+      line_of(blocks, slots, 0, count),
       number,
       table_width(slots[..at]) + 1 + indent + total_width(number.head()),
     )
   }
 
   if count > at + 1 {
-    number_is_shown(cells, slots, at, number, count - 1)
-  } else if cells[at].alignment is :indented(indent) {
-    width_so_far(cells, slots, at)
-    before = line_of(cells, slots, 0, at) + spaces(indent + 1)
-    line = line_of(cells, slots, 0, count)
+    number_is_shown(blocks, slots, at, number, count - 1)
+  } else if blocks[at].alignment is :indented(indent) {
+    width_so_far(blocks, slots, at)
+    before = line_of(blocks, slots, 0, at) + spaces(indent + 1)
+    line = line_of(blocks, slots, 0, count)
     prove line[before.size..before.size + number.text.glyphs.size] == number.text.glyphs
     prove line[..before.size + number.whole_end] == before + number.head()
   }
 }
 
-proof fn width_so_far(cells: [Block], slots: [Slot], count: Int) {
-  require 0 <= count <= slots.size and cells.size == slots.size
-  require every at, cell in cells { block_fits(cell, slots[at].width) }
-  claim total_width(line_of(cells, slots, 0, count)) == table_width(slots[..count])
+proof fn width_so_far(blocks: [Block], slots: [Slot], count: Int) {
+  require 0 <= count <= slots.size and blocks.size == slots.size
+  require every at, block in blocks { block_fits(block, slots[at].width) }
+  claim total_width(line_of(blocks, slots, 0, count)) == table_width(slots[..count])
 
-  if count > 0 { width_so_far(cells, slots, count - 1) }
+  if count > 0 { width_so_far(blocks, slots, count - 1) }
 }
 
 // A row's later lines have : for |, which tells the rows apart without a rule between them.
-fn row_line(cells: [Block], slots: [Slot], number: Size) -> List<Glyph> {
-  proved require cells.size == slots.size
-  proved require every at, cell in cells { block_fits(cell, slots[at].width) }
+fn row_line(blocks: [Block], slots: [Slot], line_index: Size) -> List<Glyph> {
+  proved require blocks.size == slots.size
+  proved require every at, block in blocks { block_fits(block, slots[at].width) }
   claim width_of(result) == table_width(slots)
-  claim result == line_of(cells, slots, number, slots.size)
+  claim result == line_of(blocks, slots, line_index, slots.size)
 
-  border = frame(if number == 0 { '|' } else { ':' })
+  border = frame(if line_index == 0 { '|' } else { ':' })
   var line: List<Glyph> = [border]
   for at, slot in slots {
-    invariant line == line_of(cells, slots, number, at)
+    invariant line == line_of(blocks, slots, line_index, at)
 
-    text = cells[at].lines.get(number) else []
+    text = blocks[at].lines.get(line_index) else []
     unused = slot.width - width_of(text)
-    before = match cells[at].alignment {
+    before = match blocks[at].alignment {
       :indented(indent) => indent
       :right => unused
     }
