@@ -14,7 +14,8 @@ import ./dropping { ScreenWidth }
 import ./glyph { is_harmless, shapes_of, text_of }
 import ./layout
 import ./notes
-import ./numbers { DecimalMark, Number, Numbers, reads_as }
+import ./number_parts { DecimalMark }
+import ./numbers { Number, Numbers, reads_as }
 import ./preferences { Preference }
 import ./rows { Format, Rows }
 import ./ruler { Ambiguous, Ruler }

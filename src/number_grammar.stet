@@ -1,5 +1,5 @@
 // What counts as a number, as README.md says. Only claims use this.
-import ./numbers { DecimalMark }
+import ./number_parts { DecimalMark }
 import ./ruler { Ruler }
 
 // A cell's text, without what isn't shown at its ends.
@@ -10,8 +10,12 @@ pub spec fn shown_part(text: [Char], ruler: Ruler) -> [Char] {
 
 pub spec fn start_trimmed(text: [Char], ruler: Ruler) -> [Char] {
   first = text.first() else return []
-  has_mark = text.size > 1 and ruler.kind(text[1]) is :mark
-  if ruler.kind(first) is :space and not has_mark { start_trimmed(text[1..], ruler) } else { text }
+  has_combining_mark = text.size > 1 and ruler.kind(text[1]) is :mark
+  if ruler.kind(first) is :space and not has_combining_mark {
+    start_trimmed(text[1..], ruler)
+  } else {
+    text
+  }
 }
 
 pub spec fn end_trimmed(text: [Char], ruler: Ruler) -> [Char] {
@@ -48,7 +52,7 @@ pub spec fn has_ends(
     and every at in 0..lead_end { not ruler.is_digit(text[at]) }
     and every at in unit_start..text.size { not ruler.is_digit(text[at]) }
     and not (0 < lead_end
-      and is_mark(text[lead_end - 1], decimal)
+      and is_decimal_mark(text[lead_end - 1], decimal)
       and ruler.is_digit(text[lead_end]))
 }
 
@@ -65,7 +69,9 @@ pub spec fn is_numeral(
     0 <= start < end <= text.size
       and ruler.is_digit(text[end - 1])
       and (ruler.is_digit(text[start])
-        or start + 1 < end and is_mark(text[start], decimal) and ruler.is_digit(text[start + 1]))
+        or start + 1 < end
+          and is_decimal_mark(text[start], decimal)
+          and ruler.is_digit(text[start + 1]))
   }
 
   any fraction_end in whole_end..=end {
@@ -89,7 +95,7 @@ pub spec fn has_parts(
     and (fraction_end == end or is_exponent(text, fraction_end, end, ruler))
 }
 
-spec fn is_whole_part(
+pub spec fn is_whole_part(
   text: [Char],
   start: Int,
   end: Int,
@@ -105,7 +111,7 @@ spec fn is_whole_part(
   }
 }
 
-spec fn is_fraction(
+pub spec fn is_fraction(
   text: [Char],
   start: Int,
   end: Int,
@@ -113,7 +119,7 @@ spec fn is_fraction(
   ruler: Ruler,
 ) -> Bool {
   0 <= start < end - 1 < text.size
-    and is_mark(text[start], decimal)
+    and is_decimal_mark(text[start], decimal)
     and not ruler.is_digit(text[start])
     and every at in start + 1..end { ruler.is_digit(text[at]) }
 }
@@ -126,11 +132,11 @@ pub spec fn is_exponent(text: [Char], start: Int, end: Int, ruler: Ruler) -> Boo
     and every at in start + 2..end { ruler.is_digit(text[at]) }
 }
 
-spec fn is_mark(char: Char, decimal: DecimalMark) -> Bool {
+spec fn is_decimal_mark(char: Char, decimal: DecimalMark) -> Bool {
   if decimal is :point { char is '.' | '．' } else { char is ',' | '，' }
 }
 
 spec fn is_separator(char: Char, decimal: DecimalMark) -> Bool {
   char is '.' | '．' | ',' | '，' | '\'' | '’' | ' ' | '\t' | '\u{a0}' | '\u{202f}'
-    and not is_mark(char, decimal)
+    and not is_decimal_mark(char, decimal)
 }

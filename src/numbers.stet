@@ -1,20 +1,10 @@
-// Tells which cells are numbers, and where their whole parts end.
+// Finds a column's numbers, and measures them to be lined up.
 import ./appearance { appearance }
 import ./cell { Cell }
 import ./glyph { Glyph, shapes_of, total_width, width_of }
-import ./number_grammar {
-  end_trimmed, has_ends, has_parts, is_exponent, is_number, is_numeral, shown_part, start_trimmed,
-}
+import ./number_grammar { end_trimmed, is_number, shown_part, start_trimmed }
+import ./number_parts { DecimalMark, whole_part_end }
 import ./ruler { Ruler }
-
-const longest_lead = 5
-const longest_unit = 5
-
-// Whichever of . and , isn't the decimal mark may separate the digits of a whole part.
-pub table DecimalMark | mark: Char | separator: Char {
-  point               | '.'        | ','
-  comma               | ','        | '.'
-}
 
 // The glyphs before `whole_end` are its head: the lead and the whole part. The rest are its tail.
 pub type Number { pub readonly text: Cell, pub readonly whole_end: Size }
@@ -36,7 +26,7 @@ pub fn Number.read(text: Str, decimal: DecimalMark, ruler: Ruler) -> Number? {
   claim reads_as(text, result, decimal, ruler)
 
   chars = text.char_list()
-  shown = without_final_blanks(without_first_spaces(chars, ruler), ruler)
+  shown = without_final_break(without_first_spaces(chars, ruler), ruler)
   head = shown[..try whole_part_end(shown, decimal, ruler)]
   prove shown == shown_part(text.chars.remaining(), ruler)
   proof looks_the_same_so_far(shown, head.size, ruler)
@@ -109,7 +99,7 @@ pub fn Numbers.are_most_of(self, cells: [Cell]) -> Bool {
   2 * @by_row.count(number => number is not none) > cells[1..].count(cell => not cell.is_blank())
 }
 
-// A space that has a mark on it is shown, so that one stays.
+// A space that has a combining mark on it is shown, so that one stays.
 fn without_first_spaces(chars: [Char], ruler: Ruler) -> [Char] {
   claim result == start_trimmed(chars, ruler)
 
@@ -120,7 +110,7 @@ fn without_first_spaces(chars: [Char], ruler: Ruler) -> [Char] {
 }
 
 // Leaves out one line break, and the spaces on both sides of it.
-fn without_final_blanks(chars: [Char], ruler: Ruler) -> [Char] {
+fn without_final_break(chars: [Char], ruler: Ruler) -> [Char] {
   rest = without_final_spaces(chars, ruler)
   last = rest.last() else return rest
   if ruler.measure(last).kind is not :line_break { return rest }
@@ -133,108 +123,4 @@ fn without_final_spaces(chars: [Char], ruler: Ruler) -> [Char] {
 
   last = chars.find_last_where(char => ruler.measure(char).kind is not :space) else return []
   chars[..last + 1]
-}
-
-// Returns how many characters the lead and the whole part have, or none if it isn't a number.
-fn whole_part_end(chars: [Char], decimal: DecimalMark, ruler: Ruler) -> Size? {
-  claim if result is some(end) { is_number(chars, end, decimal, ruler) }
-  claim every end in 0..=chars.size {
-    if is_number(chars, end, decimal, ruler) { result == end }
-  }
-
-  first = try chars.find_where(char => ruler.measure(char).is_digit)
-  last = try chars.find_last_where(char => ruler.measure(char).is_digit)
-  lead_end = if first > 0 and decimal.is_mark(chars[first - 1]) { first - 1 } else { first }
-  prove every start in 0..=chars.size {
-    every stop in 0..=chars.size {
-      every end in 0..=chars.size {
-        if has_ends(chars, start, stop, decimal, ruler)
-            and is_numeral(chars, start, end, stop, decimal, ruler) {
-          start == lead_end and stop == last + 1
-        }
-      }
-    }
-  }
-
-  if lead_end > longest_lead or chars[last + 1..].size > longest_unit { return none }
-  if chars.any(char => ruler.measure(char).kind is :line_break) { return none }
-
-  prove has_ends(chars, lead_end, last + 1, decimal, ruler)
-  found = whole_end_between(chars, lead_end, last, decimal, ruler)
-  prove if found is some(end) { is_numeral(chars, lead_end, end, last + 1, decimal, ruler) }
-  found
-}
-
-// The same, for the characters from the end of the lead to the last digit.
-fn whole_end_between(
-  chars: [Char],
-  start: Size,
-  last: Size,
-  decimal: DecimalMark,
-  ruler: Ruler,
-) -> Size? {
-  proved require start <= last < chars.size and ruler.is_digit(chars[last])
-  proved require ruler.is_digit(chars[start]) or decimal.is_mark(chars[start])
-  claim if result is some(end) { is_numeral(chars, start, end, last + 1, decimal, ruler) }
-  claim every end in 0..=chars.size {
-    if is_numeral(chars, start, end, last + 1, decimal, ruler) { result == end }
-  }
-
-  var mark_at: Size? = none
-  for at in start..last {
-    invariant every passed in start..(mark_at else at) {
-      ruler.is_digit(chars[passed])
-        or decimal.is_separator(chars[passed]) and ruler.is_digit(chars[passed + 1])
-    }
-
-    invariant if mark_at is some(mark) {
-      start <= mark < at
-        and decimal.is_mark(chars[mark])
-        and not ruler.is_digit(chars[mark])
-        and ruler.is_digit(chars[mark + 1])
-        and every passed in mark + 1..at { ruler.is_digit(chars[passed]) }
-    }
-
-    if ruler.measure(chars[at]).is_digit { continue }
-    if has_exponent(chars, at, last, ruler) {
-      prove has_parts(chars, start, mark_at else at, at, last + 1, decimal, ruler)
-      return mark_at else at
-    }
-
-    if mark_at is not none or not ruler.measure(chars[at + 1]).is_digit { return none }
-    if decimal.is_mark(chars[at]) {
-      mark_at = at
-    } else if not decimal.is_separator(chars[at]) {
-      return none
-    }
-  }
-
-  prove has_parts(chars, start, mark_at else last + 1, last + 1, last + 1, decimal, ruler)
-  mark_at else last + 1
-}
-
-fn has_exponent(chars: [Char], start: Size, last: Size, ruler: Ruler) -> Bool {
-  proved require start < last < chars.size
-  proved require ruler.is_digit(chars[last]) and not ruler.is_digit(chars[start])
-  claim result == is_exponent(chars, start, last + 1, ruler)
-
-  if chars[start] is not 'e' | 'E' { return false }
-  first_digit = if chars[start + 1] is '+' | '-' { start + 2 } else { start + 1 }
-  for at in first_digit..last {
-    if not ruler.measure(chars[at]).is_digit { return false }
-  }
-
-  true
-}
-
-fn DecimalMark.is_mark(self, char: Char) -> Bool { narrow_form(char) == @mark }
-
-fn DecimalMark.is_separator(self, char: Char) -> Bool {
-  narrow_form(char) == @separator or char is '\'' | '’' | ' ' | '\t' | '\u{a0}' | '\u{202f}'
-}
-
-table narrow_form(char: Char) -> Char {
-  '．' => '.'
-  '，' => ','
-  else => char
 }
