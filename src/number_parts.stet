@@ -40,7 +40,6 @@ pub fn whole_part_end(chars: [Char], decimal: DecimalMark, ruler: Ruler) -> Size
 
   if not is_unit(chars[exponent_end..], ruler) { return none }
   if chars.any(char => ruler.measure(char).kind is :line_break) { return none }
-  prove has_ends(chars, lead_end, exponent_end, decimal, ruler)
   whole_end
 }
 

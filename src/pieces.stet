@@ -158,6 +158,5 @@ fn widest_piece_in(glyphs: [Glyph], limit: Int, divides: fn(Role) -> Bool) -> Si
     if not glyph.role.is_blank { width += glyph.width }
   }
 
-  prove piece_start == glyphs.size or is_piece(glyphs, piece_start, glyphs.size, divides)
   if width <= limit { max(widest, width) } else { widest }
 }

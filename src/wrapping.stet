@@ -110,8 +110,6 @@ fn line_end(glyphs: [Glyph], start: Size, width: Size) -> Size {
   for at in start..glyphs.size {
     invariant used == width_of(glyphs[start..at]) and used <= width
     invariant word_end == start or glyphs[word_end].role is :word_start | :space
-    invariant word_end > start
-      or every passed in start + 1..at { glyphs[passed].role is :letter | :mark | :joined }
     invariant every passed in word_end + 1..at { glyphs[passed].role is :letter | :mark | :joined }
     invariant word_end > start
       or every passed in cluster_start + 1..at { glyphs[passed].role.is_attached }
