@@ -2,14 +2,14 @@
 // cluster, so they can't split one. A space that has a mark on it is a cluster that starts a word.
 import unicode
 import ./escapes
-import ./glyph { Glyph }
+import ./glyph { Glyph, Role }
 import ./ruler { Measure, Ruler }
 import ./whole_words { ends_in_link, ends_in_signs }
 
 const zero_width_space: Char = '\u{200b}'
 
 // What the rules need to know of a cell's text so far. For each character, call `look_ahead`, then
-// `may_break_before` if it starts a cluster, and then `add`.
+// `start_cluster` if it starts one, and then `add`.
 pub type Breaks {
   holds_next: Bool = false,  // after one that holds its neighbors, and any marks or invisible ones
   has_letter_or_digit: Bool = false,  // in the word so far, not counting those of an escape
@@ -20,7 +20,7 @@ pub type Breaks {
 pub fn Breaks.new() -> Breaks { Breaks {} }
 
 // The first rule that applies decides. `base` is what a mark after the glyphs would combine with.
-pub fn Breaks.may_break_before(
+fn Breaks.may_break_before(
   self,
   char: Char,
   measure: Measure,
@@ -64,13 +64,26 @@ fn last_cluster_takes_room(glyphs: [Glyph]) -> Bool {
     and found.width > 0
 }
 
+// Returns the role of the cluster's base.
+pub fn Breaks.start_cluster(
+  edit self,
+  char: Char,
+  measure: Measure,
+  glyphs: [Glyph],
+  base: Measure?,
+) -> Role {
+  if not @may_break_before(char, measure, glyphs, base) { return :letter }
+  @has_letter_or_digit = false
+  :word_start
+}
+
 // Takes in a character once its glyphs are made.
-pub fn Breaks.add(edit self, char: Char, measure: Measure, starts_word: Bool) {
+pub fn Breaks.add(edit self, char: Char, measure: Measure) {
   passes_hold_on = measure.kind is :mark or measure.kind is :invisible and char != zero_width_space
   @holds_next = holds_neighbors(char) or @holds_next and passes_hold_on
 
-  if starts_word or measure.kind is :space | :line_break { @has_letter_or_digit = false }
-  @has_letter_or_digit = @has_letter_or_digit or unicode.is_letter(char) or unicode.is_digit(char)
+  @has_letter_or_digit = measure.kind is not :space | :line_break
+    and (@has_letter_or_digit or unicode.is_letter(char) or unicode.is_digit(char))
 }
 
 // This only has to hold between characters.

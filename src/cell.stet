@@ -76,7 +76,6 @@ fn Builder.add(edit self, char: Char, continues_grapheme: Bool, rest: Str, ruler
   }
 
   measure = ruler.measure(char)
-  first_new = @glyphs.size
   @breaks.look_ahead(measure, rest, ruler)
   match measure.kind {
     :space => {
@@ -110,18 +109,19 @@ fn Builder.add(edit self, char: Char, continues_grapheme: Bool, rest: Str, ruler
 
   @follows_cr = char == '\r'
   @syllable.add(char, measure)
-  @breaks.add(char, measure, starts_word: @glyphs.get(first_new)?.role == :word_start)
+  @breaks.add(char, measure)
 }
 
 spec fn Builder.knows_word(self) -> Bool { @breaks.agrees_with(@glyphs, @base) }
 
 fn Builder.can_attach(self) -> Bool { @glyphs.last() is some(last) and not last.role.is_blank }
 
-fn Builder.start_cluster(edit self, char: Char, measure: Measure) {
+// Most characters come through here, so a call would cost about 1% of a run.
+inline fn Builder.start_cluster(edit self, char: Char, measure: Measure) {
   proved require not acts_on_terminal(Int(char)) and @knows_word()
 
-  starts_word = @breaks.may_break_before(char, measure, @glyphs, @base)
-  @glyphs.push(Glyph.new(char, measure.width, if starts_word { :word_start } else { :letter }))
+  role = @breaks.start_cluster(char, measure, @glyphs, @base)
+  @glyphs.push(Glyph.new(char, measure.width, role))
   @base = measure
 }
 

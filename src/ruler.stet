@@ -156,7 +156,8 @@ pub fn Ruler.new(chars: Set<Char>, ambiguous: Ambiguous) -> Ruler {
   Ruler { ambiguous, measures }
 }
 
-pub fn Ruler.measure(self, char: Char) -> Measure {
+// Every character is looked up, often more than once, so a call would cost about 2% of a run.
+pub inline fn Ruler.measure(self, char: Char) -> Measure {
   @measures.get(char) else panic("a ruler is made for all the text that it measures")
 }
 
