@@ -50,5 +50,5 @@ These are the rules that neither SPEC.md nor README.md gives.
 
 ### Notes
 - Uncertain characters are noted once for each kind, with up to five examples. Rows are counted from the one below the headings. Notes don't change the exit code.
-- A number column that's shown gets one note for the cells below its heading that aren't numbers, however the column was chosen. Those notes come last, in column order.
+- A number column that's shown gets one note for the cells below its heading that are neither numbers nor blank, however the column was chosen. Those notes come last, in column order.
 - Wrapping to a cap gets no note.
